@@ -1,0 +1,99 @@
+// What a trace records: a roster of threads, locks and devices, and the events that happen to them.
+
+must not panic
+
+pub type Tick = Int where it >= 0
+pub type RequestId = Int where it >= 0
+
+// A position in the roster.
+pub type ActorId = u32
+
+pub type Kind = thread | lock | device
+pub data Actor { kind: Kind, name: Text }
+
+pub type Change =
+  | run(u32)          // The thread gets this core.
+  | preempt           // The thread loses its core, but could go on.
+  | sleep             // The thread gives up its core to wait.
+  | wake(ActorId)     // The thread's wait for this thread, lock or device is over.
+  | alarm             // The thread's wait for a timer is over.
+  | begin(RequestId)  // The thread begins a request.
+  | end(RequestId)    // The thread finishes a request.
+  | grant(ActorId)    // The lock or device now belongs to this thread.
+  | release           // The lock or device now belongs to nobody.
+  | stop              // The recording is over. Without this, losing the last events wouldn't show.
+
+// Each actor's events are numbered 0, 1, 2… in `serial`, so a lost one leaves a gap in the numbers.
+pub data Event { tick: Tick, actor: ActorId, serial: Size, change: Change }
+
+// The ways in which a trace can be wrong that no loss of events would explain.
+pub table Fault   | message: Str {
+  bad_name        | "a name begins with a letter, and has only letters, digits and _ - . : /"
+  repeated_name   | "the name is already in use"
+  too_many_actors | "there are too many threads, locks and devices"
+  undeclared      | "the event names a thread, lock or device that wasn't declared"
+  wrong_kind      | "the event doesn't suit the kind of thing that it names"
+  time_reversed   | "the event is earlier than the one before it"
+  serial_reversed | "the event's serial number is out of order"
+  after_stop      | "the event comes after a stop"
+}
+
+pub type Roster { pub readonly actors: List<Actor> = [], ids: Map<Text, ActorId> = Map() }
+
+pub fn Roster.new() -> Roster { Roster {} }
+
+pub fn Roster.add(edit self, kind: Kind, name: Str) -> ignorable ActorId {
+  if not is_valid_name(name) { fail Fault.bad_name }
+  if @ids.has(name) { fail Fault.repeated_name }
+  id = ActorId.of(@actors.size) else fail Fault.too_many_actors
+  @actors.push(Actor { kind, name })
+  @ids[name] = id
+  id
+}
+
+pub fn Roster.find(self, name: Str) -> ActorId? { @ids.get(name) }
+
+// Names are printed as they are, so they mustn't be able to hold a terminal's control codes.
+fn is_valid_name(name: Str) -> Bool {
+  first = name.get(0) else return false
+  first.is_letter()
+    and name.bytes.all(c => c.is_letter() or c.is_digit() or c is '_' | '-' | '.' | ':' | '/')
+}
+
+type Progress { kind: Kind, last_serial: Size? = none, is_stopped: Bool = false }
+
+// Checks a trace's events as they arrive, so that later stages can rely on their order and ids.
+pub type Checker { progress: List<Progress>, pub readonly now: Tick = 0 }
+
+pub fn Checker.new(roster: Roster) -> Checker {
+  Checker { progress: roster.actors.map(actor => Progress { kind: actor.kind }) }
+}
+
+pub fn Checker.admit(edit self, event: Event) {
+  if event.tick < @now { fail Fault.time_reversed }
+  kind = @kind_of(event.actor)
+  is_suitable = match event.change {
+    :run(_) | :preempt | :sleep | :alarm | :begin(_) | :end(_) => kind == :thread
+    :wake(waker) => {
+      _ = @kind_of(waker)
+      kind == :thread
+    }
+    :grant(owner) => @kind_of(owner) == :thread and kind != :thread
+    :release => kind != :thread
+    :stop => true
+  }
+
+  if not is_suitable { fail Fault.wrong_kind }
+
+  edit progress = @progress[event.actor]
+  if progress.is_stopped { fail Fault.after_stop }
+  if progress.last_serial is some(last) and event.serial <= last { fail Fault.serial_reversed }
+  progress.last_serial = event.serial
+  progress.is_stopped = event.change is :stop
+  @now = event.tick
+}
+
+fn Checker.kind_of(self, id: ActorId) -> Kind {
+  progress = @progress.get(id) else fail Fault.undeclared
+  progress.kind
+}
