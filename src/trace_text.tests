@@ -1,0 +1,63 @@
+fn repacked(text: Str) -> Text {
+  file = pack(text)
+  var output = List<u8>()
+  expect dump(trace_file.open(file), piece => output.extend(piece)) == 0
+  output.utf8_lossy()
+}
+
+// The message for a mistake in the line that follows two declarations and an event.
+fn mistake_in(line: Str) -> Text {
+  _ = pack("thread t\nlock l\n5 t alarm\n{line}") catch e {
+    expect e.number == 4
+    return e.message
+  }
+
+  "accepted"
+}
+
+test "every kind of line reads back" {
+  text = """
+    thread main
+    lock index
+    device disk
+    0 main alarm
+    1 main run 3
+    1 main begin 7
+    2 index grant main
+    3 main preempt
+    9 main lost 2
+    9 main sleep
+    9 disk grant main
+    20 disk release
+    20 main wake disk
+    30 main end 7
+    30 main stop
+
+    """
+
+  expect repacked(text) == text
+}
+
+test "comments and spacing are ignored, and a bare stop is for everyone" {
+  expect repacked("# a trace\r\n\n thread\tt # why\r\nlock l\n9  stop")
+    == "thread t\nlock l\n9 t stop\n9 l stop\n"
+  expect repacked("") == ""
+}
+
+test "an actor may be named like an event" {
+  text = "thread stop\nthread lost\n1 stop wake lost\n2 lost stop\n"
+  expect repacked(text) == text
+}
+
+test "a mistake is reported with its line" {
+  expect mistake_in(each("hello", "7", "-1 t sleep", "thread a b")) == Mistake.bad_shape.message
+  expect mistake_in(each("7x t sleep", "9223372036854775808 stop", "7 t run 4294967296"))
+    == Mistake.bad_number.message
+  expect mistake_in(each("7 t", "7 t nap", "7 t run", "7 t sleep 1"))
+    == Mistake.unknown_event.message
+  expect mistake_in("thread u") == Mistake.late_declaration.message
+  expect mistake_in("7 t lost 9223372036854775807") == Mistake.too_many_events.message
+  expect mistake_in(each("7 u sleep", "7 t wake u")) == Fault.undeclared.message
+  expect mistake_in("7 l sleep") == Fault.wrong_kind.message
+  expect mistake_in("4 t run 0") == Fault.time_reversed.message
+}
