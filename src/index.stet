@@ -1,0 +1,81 @@
+// The index of a trace: a timeline for each actor, and when each request began and ended.
+
+import ./events { Actor, ActorId, RequestId, Tick }
+import ./timeline { Builder, Timeline }
+import ./trace_file { Trace }
+
+// A request lasts from the tick `begin` up to, but not including, the tick `end`.
+pub data Request { id: RequestId, thread: ActorId, begin: Tick, end: Tick } where begin <= end
+
+pub fn Request.duration(self) -> Tick { @end - @begin }
+
+// Why a request's duration isn't known.
+pub table Defect | message: Str {
+  no_begin       | "its begin event is missing"
+  no_end         | "its end event is missing"
+  mismatched     | "it doesn't begin once and then end once, on the same thread"
+}
+
+// What the trace is known to lack.
+pub data Losses {
+  events: i128,           // Those that left gaps in the serial numbers.
+  unstopped_actors: Int,  // Those with no stop event, whose last events may be missing too.
+  damaged_pages: Int,
+}
+
+pub data Index {
+  actors: List<Actor>,
+  timelines: List<Timeline>,  // In the same order as `actors`.
+  requests: List<Request>,    // In order of id.
+  incomplete: List<(RequestId, Defect)>,
+  losses: Losses,
+}
+
+// A request's begin or end event.
+data Mark { id: RequestId, tick: Tick, thread: ActorId, is_end: Bool }
+
+pub fn build(trace: Trace) -> Index {
+  actors = trace.roster.actors
+  var builders = actors.map(actor => Builder.new(actor.kind)), marks = List<Mark>()
+  damaged_pages = trace.each_event(event => {
+    builders[event.actor].add(event)
+    if event.change is :begin(id) | :end(id) {
+      is_end = event.change is :end(_)
+      marks.push(Mark { id, tick: event.tick, thread: event.actor, is_end })
+    }
+  })
+
+  losses = Losses {
+    events: builders.sum(builder => i128(builder.lost_events)),
+    unstopped_actors: builders.count(builder => not builder.has_stopped()),
+    damaged_pages,
+  }
+
+  var timelines = List<Timeline>()
+  for builder in take builders { timelines.push(builder.finish()) }
+
+  // The sort is stable, so each request's marks stay in the trace's order.
+  marks.sort_by_int(mark => mark.id)
+  var requests = List<Request>(), incomplete = List<(RequestId, Defect)>()
+  for group in marks.chunks_by(mark => mark.id) {
+    requests.push(pair_up(group) catch defect {
+      incomplete.push((group[0].id, defect))
+      continue
+    })
+  }
+
+  Index { actors, timelines, requests, incomplete, losses }
+}
+
+fn pair_up(marks: [Mark]) -> Request fails Defect {
+  match marks {
+    [only] => fail if only.is_end { Defect.no_begin } else { Defect.no_end }
+    [first, last] if not first.is_end and last.is_end and first.thread == last.thread => Request {
+      id: first.id,
+      thread: first.thread,
+      begin: first.tick,
+      end: last.tick,
+    }
+    else => fail :mismatched
+  }
+}
