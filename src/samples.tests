@@ -1,9 +1,29 @@
 // Helpers that several modules' tests share.
+import ./critical_path { CriticalPath }
+import ./events { ActorId, Event, Roster }
 import ./index { Index }
+import ./timeline { State }
 import ./trace_file
 import ./trace_text
 
 pub fn index_of(text: Str) -> Index {
   file = trace_text.pack(text)
+  index.build(trace_file.open(file))
+}
+
+// Who waited for whom at one tick, and what the last of them was doing.
+pub data Blame { chain: List<ActorId>, state: State }
+
+// Returns the blame for each tick of the path's pieces.
+pub fn blame_by_tick(path: CriticalPath) -> List<Blame> {
+  path.pieces.flat_map(piece => {
+    List.filled(piece.ticks(), Blame { chain: path.chain(piece), state: piece.state })
+  })
+}
+
+pub fn index_of_events(roster: Roster, all: [Event]) -> Index {
+  var writer = trace_file.Writer.new(roster)
+  for event in all { writer.add(event) }
+  file = writer.finish()
   index.build(trace_file.open(file))
 }
