@@ -31,6 +31,29 @@ pub data Index {
   losses: Losses,
 }
 
+pub type NoRequest = absent(RequestId) | incomplete(RequestId, Defect) | none_complete
+
+NoRequest is Shown {
+  fn text(self) -> Text {
+    match self {
+      :absent(id) => "the trace has no request {id}"
+      :incomplete(id, defect) => "request {id} can't be explained, because {defect.message}"
+      :none_complete => "the trace has no complete request"
+    }
+  }
+}
+
+pub fn Index.request(self, id: RequestId) -> Request fails NoRequest {
+  if @requests.first_where(request => request.id == id) is some(request) { return request }
+  (_, defect) = @incomplete.first_where(entry => entry.0 == id) else fail :absent(id)
+  fail :incomplete(id, defect)
+}
+
+// Of several that are equally slow, this returns the one with the lowest id.
+pub fn Index.slowest(self) -> Request fails NoRequest {
+  @requests.min_by(request => (-request.duration(), request.id)) else fail :none_complete
+}
+
 // A request's begin or end event.
 data Mark { id: RequestId, tick: Tick, thread: ActorId, is_end: Bool }
 

@@ -3,6 +3,9 @@
 import cli
 import io
 import system
+import ./events { RequestId }
+import ./index { Index }
+import ./report
 import ./trace_file
 import ./trace_text
 
@@ -10,6 +13,8 @@ import ./trace_text
 data Options { command: Command }
 
 type Command =
+  // print the critical path of a request, or of the slowest one
+  | explain(trace: cli.FileOrDash, request: RequestId?)
   | dump(trace: cli.FileOrDash)         // print a binary trace as text
   | pack(text: cli.FileOrDash, Output)  // turn a text trace into a binary one
 
@@ -24,18 +29,33 @@ const exit_invalid = 1
 const exit_io = 2
 const exit_damaged = 3
 
-// The command's output is complete, but it had to do without some of the trace's pages.
-data Damaged { pages: Int }
-
 data OverwritesInput {}
 
 fn read_all(file: cli.FileOrDash) -> List<u8> { io.reader_or_stdin(file.path()).read_all() }
 
-fn report_damage(pages: Int) {
-  if pages > 0 { fail Damaged { pages } }
+// Says how many pages had to be skipped, if any, and returns the exit code.
+fn report_damage(pages: Int) -> u8 {
+  if pages == 0 { return 0 }
+  complain(exit_damaged, "skipped {pages.with_noun("damaged page", "damaged pages")}")
 }
 
-fn dump(source: cli.FileOrDash) {
+fn load_index(source: cli.FileOrDash) -> Index {
+  file = read_all(source)
+  index.build(trace_file.open(file))
+}
+
+fn explain(source: cli.FileOrDash, id: RequestId?) -> u8 {
+  loaded = load_index(source)
+  request = (if id is some(wanted) { loaded.request(wanted) } else { loaded.slowest() }) catch e {
+    _ = report_damage(loaded.losses.damaged_pages)  // The request may have been in one of them.
+    fail e
+  }
+
+  io.with_stdout(add => report.explain(loaded, request, add))
+  report_damage(loaded.losses.damaged_pages)
+}
+
+fn dump(source: cli.FileOrDash) -> u8 {
   file = read_all(source)
   trace = trace_file.open(file)
   var damaged_pages = 0
@@ -43,14 +63,16 @@ fn dump(source: cli.FileOrDash) {
   report_damage(damaged_pages)
 }
 
-fn pack(source: cli.FileOrDash, out: Path) {
+fn pack(source: cli.FileOrDash, out: Path) -> u8 {
   file = trace_text.pack(read_all(source))
   if source.path() is some(path) and io.is_same_file(path, out) { fail OverwritesInput {} }
   io.save_or_print(out, add => add(file))
+  0
 }
 
-fn run(command: Command) {
+fn run(command: Command) -> u8 {
   match command {
+    :explain(source, id) => explain(source, id)
     :dump(source) => dump(source)
     :pack(source, output) => pack(source, output.out.path())
   }
@@ -63,15 +85,12 @@ fn complain(exit_code: u8, message: Str) -> u8 {
 fn main() -> u8 {
   options = cli.read<Options>("blocked") catch e { return cli.report(e) }
   run(options.command) catch e {
-    return match e {
+    match e {
+      index.NoRequest(reason) => complain(exit_invalid, "{reason}")
       trace_file.Invalid(invalid) => complain(exit_invalid, "{invalid}")
       trace_text.BadLine(line) => complain(exit_invalid, "{line}")
       io.Error(error) => complain(exit_io, "{error}")
       OverwritesInput(_) => complain(exit_io, "the output would overwrite the input")
-      Damaged(damage) =>
-        complain(exit_damaged, "skipped {damage.pages.with_noun("damaged page", "damaged pages")}")
     }
   }
-
-  0
 }

@@ -5,6 +5,8 @@ import server/scenarios {
 
 const tiny = "thread t\n0 t alarm\n5 t run 0\n9 t stop\n"
 
+const slow_second: [u8] = embed "../examples/slow-second.txt"
+
 fn with_tool(scene: fn()) {
   scenarios.run(main, autostart: false, files: [("tiny.txt", tiny)], scene)
 }
@@ -45,4 +47,64 @@ test "damage is reported after the output" with scenarios {
 
 test "whatever fails, a trace is written whole or not at all" with scenarios {
   with_tool(() => check_all_or_nothing("pack tiny.txt -o trace", reads: ["dump trace"]))
+}
+
+test "the spec's example: a second, of which the request's own thread ran for a millisecond"
+    with scenarios {
+  with_tool(() => {
+    write_file("trace", trace_text.pack(slow_second))
+    expect run_command(each("explain trace", "explain trace 1")) == CommandResult {
+      stdout: """
+        Request 1 took 1,000,000 ticks, from 1,000 to 1,001,000. Its own thread, handler, ran for 1,000.
+
+            after      ticks  critical path
+                0        600  handler: running
+              600        400  handler > worker: running
+            1,000      3,000  handler > worker > lock index > compactor: running
+            4,000    695,000  handler > worker > lock index > compactor > disk: serving backup
+          699,000    280,000  handler > worker > lock index > compactor > disk: serving compactor
+          979,000     15,000  handler > worker > lock index > compactor: waiting for a core
+          994,000      1,000  handler > worker > lock index > compactor: running
+          995,000      4,600  handler > worker: running
+          999,600        400  handler: running
+
+        share    ticks  cause
+        69.5%  695,000  disk: serving backup, behind lock index
+        28.0%  280,000  disk: serving compactor, behind lock index
+         1.5%   15,000  compactor: waiting for a core, behind lock index
+         0.5%    5,000  worker: running
+         0.4%    4,000  compactor: running, behind lock index
+         0.1%    1,000  own thread: running
+
+        """,
+    }
+  })
+}
+
+test "explain picks the slowest request, and says why it can't explain one" with scenarios {
+  with_tool(() => {
+    file = trace_text.pack("""
+      thread t
+      0 t begin 7
+      1 t begin 3
+      2 t begin 1
+      3 t end 1
+      5 t end 7
+      6 t end 3
+      6 t begin 4
+      """)
+
+    write_file("trace", file)
+    expect run_command("explain trace").stdout.starts_with("Request 3 took 5 ticks")
+    expect run_command("explain trace 1").stdout.starts_with("Request 1 took 1 tick,")
+    expect run_command("explain trace 2") == failure(1, "the trace has no request 2")
+    expect run_command("explain trace 4")
+      == failure(1, "request 4 can't be explained, because its end event is missing")
+
+    write_file("trace", file[..file.size - 1])
+    expect run_command("explain trace") == CommandResult {
+      exit_code: 1,
+      stderr: "blocked: skipped 1 damaged page\nblocked: the trace has no complete request\n",
+    }
+  })
 }

@@ -1,0 +1,124 @@
+// Puts the results into words.
+
+import unicode
+import ./causes { Cause, Groups, group_name }
+import ./critical_path { CriticalPath, Piece, Walker }
+import ./events { Actor, ActorId, Kind }
+import ./index { Index, Request }
+import ./timeline { State }
+
+// Writes a request's critical path and its total for each cause. A path can be very long, so it's
+// passed to `add` a line at a time.
+pub fn explain<E>(index: Index, request: Request, add: fn([u8]) fails E) {
+  var walker = Walker.new(index)
+  path = walker.walk(index, request)
+  totals = Groups.new(index.actors).tally(path)
+  duration = request.duration()
+  own_ticks = totals.get(:own(:running)) else 0
+
+  add("Request {request.id} took {counted(duration, "tick")}, ")
+  add("from {request.begin.with_commas()} to {request.end.with_commas()}. ")
+  add("Its own thread, {index.actors[request.thread].name}, ran for ")
+  add("{if totals.has(:unknown) { "at least " } else { "" }}{own_ticks.with_commas()}.\n")
+
+  if duration > 0 {
+    width = max(duration.with_commas().size, "ticks".size)
+    add("\n{"after".pad_start(width)}  {"ticks".pad_start(width)}  critical path\n")
+    for piece in path.pieces {
+      after = (piece.from - request.begin).with_commas().pad_start(width)
+      ticks = piece.ticks().with_commas().pad_start(width)
+      add("{after}  {ticks}  {piece_text(index.actors, path, piece)}\n")
+    }
+
+    add("\n{totals_table(index.actors, totals, duration)}")
+  }
+
+  add(losses_text(index))
+}
+
+fn totals_table(actors: [Actor], totals: Map<Cause, Int>, duration: Int) -> Text {
+  var rows: List<List<Text>> = [["share", "ticks", "cause"]]
+  for entry in totals.entry_list().sorted_by(entry => -entry.value) {
+    share = percent(entry.value, duration)
+    rows.push([share, entry.value.with_commas(), cause_text(actors, entry.key)])
+  }
+
+  unicode.format_table(rows, [:right, :right])
+}
+
+fn piece_text(actors: [Actor], path: CriticalPath, piece: Piece) -> Text {
+  chain = path.chain(piece).map(id => {
+    actor = actors[id]
+    if actor.kind == :lock { "lock {actor.name}" } else { actor.name }
+  })
+
+  kind = actors[path.links[piece.link].actor].kind
+  "{chain.join(" > ")}: {state_text(kind, piece.state, id => actors[id].name)}"
+}
+
+fn cause_text(actors: [Actor], cause: Cause) -> Text {
+  match cause {
+    :unknown => "unknown"
+    :own(state) => "own thread: {state_text(:thread, state, id => group_name(actors[id]))}"
+    :other(subject, state, lock) => {
+      actor = actors[subject]
+      prefix = if actor.kind == :lock { "lock " } else { "" }
+      doing = state_text(actor.kind, state, id => group_name(actors[id]))
+      suffix = if lock is some(id) { ", behind lock {group_name(actors[id])}" } else { "" }
+      "{prefix}{group_name(actor)}: {doing}{suffix}"
+    }
+  }
+}
+
+fn state_text(kind: Kind, state: State, name_of: fn(ActorId) -> Text) -> Text {
+  match state {
+    :running => "running"
+    :waiting_for_core => "waiting for a core"
+    :on_timer => "asleep on a timer"
+    :waiting_for(other) => "waiting for {name_of(other)}"
+    :serving(owner) => "serving {name_of(owner)}"
+    :idle => if kind == :lock { "free" } else { "idle" }
+    :unknown => "unknown"
+  }
+}
+
+// Returns a paragraph on what the trace lacks, or nothing if it's whole.
+fn losses_text(index: Index) -> Text {
+  var text = ""
+  losses = index.losses
+  if losses.events > 0 {
+    text.add("Events known to be missing: {with_commas(losses.events)}.\n")
+  }
+
+  if losses.unstopped_actors > 0 {
+    text.add("Threads, locks and devices whose recording ends without a stop: ")
+    text.add("{losses.unstopped_actors.with_commas()}.\n")
+  }
+
+  if not index.incomplete.is_empty() {
+    text.add("Requests left out, for want of a matching begin and end: ")
+    text.add("{index.incomplete.size.with_commas()}.\n")
+  }
+
+  if text.is_empty() { text } else { "\n{text}" }
+}
+
+// Returns the share to the nearest tenth of a percent.
+fn percent(part: Int, whole: Int) -> Text {
+  require 0 <= part <= whole, whole > 0
+
+  tenths = (i128(part) * 2000 + whole) / (i128(whole) * 2)
+  "{tenths / 10}.{tenths % 10}%"
+}
+
+fn counted(count: Int, noun: Str) -> Text {
+  "{count.with_commas()} {noun}{if count == 1 { "" } else { "s" }}"
+}
+
+// Totals over many requests or actors can outgrow an Int, whose own method does this.
+fn with_commas(total: i128) -> Text {
+  require total >= 0
+
+  if total < 1000 { return "{total}" }
+  "{with_commas(total / 1000)},{Int(total % 1000).zero_pad(3)}"
+}
