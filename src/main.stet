@@ -8,6 +8,7 @@ import ./index { Index }
 import ./report
 import ./trace_file
 import ./trace_text
+import ./workload
 
 // Explains where the time of slow requests went, from a scheduler trace.
 data Options { command: Command }
@@ -15,14 +16,27 @@ data Options { command: Command }
 type Command =
   // print the critical path of a request, or of the slowest one
   | explain(trace: cli.FileOrDash, request: RequestId?)
-  | dump(trace: cli.FileOrDash)         // print a binary trace as text
-  | pack(text: cli.FileOrDash, Output)  // turn a text trace into a binary one
+  // record a trace of a server on a simulated machine
+  | simulate(Simulation)
+  // print a binary trace as text
+  | dump(trace: cli.FileOrDash)
+  // turn a text trace into a binary one
+  | pack(text: cli.FileOrDash, Output)
+
+data Simulation {
+  out: cli.File,                   // where to write the trace
+  requests: Size = 10_000,         // how many requests to serve
+  cores: workload.Cores = 4,       // how many cores the machine has
+  loss: workload.LossPercent = 0,  // lose about this share of the events
+  seed: Int = 1,                   // the same seed gives the same run
+}
 
 data Output {
   out: cli.File,  // where to write the trace
 }
 
 Options is cli.Cli { command as "COMMAND" }
+Simulation is cli.Cli { out as "-o --out FILE", loss as "--loss PERCENT" }
 Output is cli.Cli { out as "-o --out FILE" }
 
 const exit_invalid = 1
@@ -55,6 +69,13 @@ fn explain(source: cli.FileOrDash, id: RequestId?) -> u8 {
   report_damage(loaded.losses.damaged_pages)
 }
 
+fn simulate(options: Simulation) -> u8 {
+  Simulation { requests, cores, loss, seed, .. } = options
+  file = workload.record(workload.Plan { requests, cores, loss, seed })
+  io.save_or_print(options.out.path(), add => add(file))
+  0
+}
+
 fn dump(source: cli.FileOrDash) -> u8 {
   file = read_all(source)
   trace = trace_file.open(file)
@@ -73,6 +94,7 @@ fn pack(source: cli.FileOrDash, out: Path) -> u8 {
 fn run(command: Command) -> u8 {
   match command {
     :explain(source, id) => explain(source, id)
+    :simulate(options) => simulate(options)
     :dump(source) => dump(source)
     :pack(source, output) => pack(source, output.out.path())
   }

@@ -108,3 +108,14 @@ test "explain picks the slowest request, and says why it can't explain one" with
     }
   })
 }
+
+test "simulate records the run that its options describe" with scenarios {
+  with_tool(() => {
+    expect run_command("simulate -o trace --requests 20 --cores 2 --loss 5 --seed 9")
+      == CommandResult {}
+    expect read_file_bytes("trace")
+      == workload.record(workload.Plan { requests: 20, cores: 2, loss: 5, seed: 9 })
+    expect run_command("simulate -o x {each("--cores 0", "--loss 101", "--requests -1")}").exit_code
+      == 2
+  })
+}
