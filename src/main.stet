@@ -3,8 +3,9 @@
 import cli
 import io
 import system
-import ./events { RequestId }
+import ./events { RequestId, Tick }
 import ./index { Index }
+import ./ranking
 import ./report
 import ./trace_file
 import ./trace_text
@@ -16,12 +17,19 @@ data Options { command: Command }
 type Command =
   // print the critical path of a request, or of the slowest one
   | explain(trace: cli.FileOrDash, request: RequestId?)
+  // rank the causes that slow requests share
+  | rank(trace: cli.FileOrDash, Selection)
   // record a trace of a server on a simulated machine
   | simulate(Simulation)
   // print a binary trace as text
   | dump(trace: cli.FileOrDash)
   // turn a text trace into a binary one
   | pack(text: cli.FileOrDash, Output)
+
+data Selection {
+  slowest: ranking.Percent?,  // look at this share of the requests (default: 5)
+  at_least: Tick?,            // or look at those that took this long
+} where slowest is none or at_least is none, "give --slowest or --at-least, but not both"
 
 data Simulation {
   out: cli.File,                   // where to write the trace
@@ -36,8 +44,15 @@ data Output {
 }
 
 Options is cli.Cli { command as "COMMAND" }
+
+Selection is cli.Cli {
+  slowest as "--slowest PERCENT", at_least as "--at-least TICKS"
+}
+
 Simulation is cli.Cli { out as "-o --out FILE", loss as "--loss PERCENT" }
 Output is cli.Cli { out as "-o --out FILE" }
+
+const default_slowest_percent = 5
 
 const exit_invalid = 1
 const exit_io = 2
@@ -69,6 +84,19 @@ fn explain(source: cli.FileOrDash, id: RequestId?) -> u8 {
   report_damage(loaded.losses.damaged_pages)
 }
 
+fn rank(source: cli.FileOrDash, selection: Selection) -> u8 {
+  slowness: ranking.Slowness = if selection.at_least is some(ticks) {
+    :at_least(ticks)
+  } else {
+    :slowest(selection.slowest else default_slowest_percent)
+  }
+
+  loaded = load_index(source)
+  text = report.ranking_text(loaded, ranking.rank(loaded, slowness))
+  io.with_stdout(add => add(text))
+  report_damage(loaded.losses.damaged_pages)
+}
+
 fn simulate(options: Simulation) -> u8 {
   Simulation { requests, cores, loss, seed, .. } = options
   file = workload.record(workload.Plan { requests, cores, loss, seed })
@@ -94,6 +122,7 @@ fn pack(source: cli.FileOrDash, out: Path) -> u8 {
 fn run(command: Command) -> u8 {
   match command {
     :explain(source, id) => explain(source, id)
+    :rank(source, selection) => rank(source, selection)
     :simulate(options) => simulate(options)
     :dump(source) => dump(source)
     :pack(source, output) => pack(source, output.out.path())

@@ -119,3 +119,40 @@ test "simulate records the run that its options describe" with scenarios {
       == 2
   })
 }
+
+test "rank lists the causes, and its options choose the slow requests" with scenarios {
+  with_tool(() => {
+    write_file("trace", trace_text.pack(slow_second))
+    expect run_command("rank trace {each("", "--slowest 100", "--at-least 1000000")}")
+      == CommandResult {
+        stdout: """
+          1 of 1 request took at least 1,000,000 ticks.
+
+          share  requests    ticks  worst  cause
+          69.5%         1  695,000      1  disk: serving backup, behind lock index
+          28.0%         1  280,000      1  disk: serving compactor, behind lock index
+           1.5%         1   15,000      1  compactor: waiting for a core, behind lock index
+           0.5%         1    5,000      1  worker: running
+           0.4%         1    4,000      1  compactor: running, behind lock index
+           0.1%         1    1,000      1  own thread: running
+
+          """,
+      }
+
+    expect run_command("rank trace --at-least 1000001")
+      == CommandResult { stdout: "0 of 1 request took at least 1,000,001 ticks.\n" }
+    expect run_command("rank trace {each("--slowest 0", "--slowest 1 --at-least 1")}").exit_code
+      == 2
+  })
+}
+
+test "explain and rank carry on past a damaged page" with scenarios {
+  with_tool(() => {
+    var file = workload.record(workload.Plan { requests: 200, cores: 4, loss: 0, seed: 1 })
+    file[file.size / 2] ^= 1
+    write_file("trace", file)
+    outcome = run_command(each("explain trace", "rank trace"))
+    expect outcome.exit_code == 3 and outcome.stderr == "blocked: skipped 1 damaged page\n"
+    expect outcome.stdout.contains("Events known to be missing: ")
+  })
+}

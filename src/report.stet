@@ -5,6 +5,7 @@ import ./causes { Cause, Groups, group_name }
 import ./critical_path { CriticalPath, Piece, Walker }
 import ./events { Actor, ActorId, Kind }
 import ./index { Index, Request }
+import ./ranking { Ranking, whole_vote }
 import ./timeline { State }
 
 // Writes a request's critical path and its total for each cause. A path can be very long, so it's
@@ -34,6 +35,28 @@ pub fn explain<E>(index: Index, request: Request, add: fn([u8]) fails E) {
   }
 
   add(losses_text(index))
+}
+
+pub fn ranking_text(index: Index, ranking: Ranking) -> Text {
+  var text = "{ranking.slow_requests.with_commas()} of {counted(index.requests.size, "request")} "
+  text.add("took at least {counted(ranking.threshold, "tick")}.\n")
+
+  var rows: List<List<Text>> = [["share", "requests", "ticks", "worst", "cause"]]
+  for standing in ranking.standings {
+    rows.push([
+      percent(standing.votes, ranking.slow_requests * whole_vote),
+      standing.requests.with_commas(),
+      with_commas(standing.ticks),
+      "{standing.worst_request}",
+      cause_text(index.actors, standing.cause),
+    ])
+  }
+
+  if rows.size > 1 {
+    text.add("\n{unicode.format_table(rows, [:right, :right, :right, :right])}")
+  }
+
+  text + losses_text(index)
 }
 
 fn totals_table(actors: [Actor], totals: Map<Cause, Int>, duration: Int) -> Text {
