@@ -27,7 +27,7 @@ type Command =
   | pack(text: cli.FileOrDash, Output)
 
 data Selection {
-  slowest: ranking.Percent?,  // look at this share of the requests (default: 5)
+  slowest: ranking.Percent?,  // look at this share of the requests, and not the slowest 1%
   at_least: Tick?,            // or look at those that took this long
 } where slowest is none or at_least is none, "give --slowest or --at-least, but not both"
 
@@ -52,7 +52,7 @@ Selection is cli.Cli {
 Simulation is cli.Cli { out as "-o --out FILE", loss as "--loss PERCENT" }
 Output is cli.Cli { out as "-o --out FILE" }
 
-const default_slowest_percent = 5
+const default_slowest_percent = 1
 
 const exit_invalid = 1
 const exit_io = 2

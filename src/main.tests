@@ -128,13 +128,13 @@ test "rank lists the causes, and its options choose the slow requests" with scen
         stdout: """
           1 of 1 request took at least 1,000,000 ticks.
 
-          share  requests    ticks  worst  cause
-          69.5%         1  695,000      1  disk: serving backup, behind lock index
-          28.0%         1  280,000      1  disk: serving compactor, behind lock index
-           1.5%         1   15,000      1  compactor: waiting for a core, behind lock index
-           0.5%         1    5,000      1  worker: running
-           0.4%         1    4,000      1  compactor: running, behind lock index
-           0.1%         1    1,000      1  own thread: running
+          share  requests    ticks  worst id  cause
+          69.5%         1  695,000         1  disk: serving backup, behind lock index
+          28.0%         1  280,000         1  disk: serving compactor, behind lock index
+           1.5%         1   15,000         1  compactor: waiting for a core, behind lock index
+           0.5%         1    5,000         1  worker: running
+           0.4%         1    4,000         1  compactor: running, behind lock index
+           0.1%         1    1,000         1  own thread: running
 
           """,
       }
@@ -154,5 +154,19 @@ test "explain and rank carry on past a damaged page" with scenarios {
     outcome = run_command(each("explain trace", "rank trace"))
     expect outcome.exit_code == 3 and outcome.stderr == "blocked: skipped 1 damaged page\n"
     expect outcome.stdout.contains("Events known to be missing: ")
+  })
+}
+
+test "rank looks at the slowest 1% unless it's told otherwise" with scenarios {
+  with_tool(() => {
+    write_file("trace", workload.record(workload.Plan {
+      requests: 300,
+      cores: 4,
+      loss: 0,
+      seed: 1,
+    }))
+
+    expect run_command("rank trace").stdout.starts_with("3 of 300 requests")
+    expect run_command("rank trace --slowest 10").stdout.starts_with("30 of 300 requests")
   })
 }

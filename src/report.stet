@@ -41,7 +41,7 @@ pub fn ranking_text(index: Index, ranking: Ranking) -> Text {
   var text = "{ranking.slow_requests.with_commas()} of {counted(index.requests.size, "request")} "
   text.add("took at least {counted(ranking.threshold, "tick")}.\n")
 
-  var rows: List<List<Text>> = [["share", "requests", "ticks", "worst", "cause"]]
+  var rows: List<List<Text>> = [["share", "requests", "ticks", "worst id", "cause"]]
   for standing in ranking.standings {
     rows.push([
       percent(standing.votes, ranking.slow_requests * whole_vote),
