@@ -47,9 +47,8 @@ pub spec fn covers_exactly(pieces: [Piece], begin: Int, end: Int) -> Bool {
 // its timeline.
 data Frame { actor: ActorId, link: Size, floor: Tick, position: Int }
 
-// Scratch space that can be reused for many requests in one index. The stack is explicit because a
-// chain can be as long as the roster.
-pub type Walker { stack: List<Frame> = [], is_on_stack: List<Bool> }
+// Scratch space that can be reused for many requests in one index. It's all false between walks.
+pub type Walker { is_on_stack: List<Bool> }
 
 pub fn Walker.new(index: Index) -> Walker {
   Walker { is_on_stack: List.filled(index.actors.size, false) }
@@ -62,7 +61,8 @@ pub fn Walker.walk(edit self, index: Index, request: Request) -> CriticalPath {
   claim every piece in result.pieces { piece.state is not :waiting_for(_) }
 
   var links: List<Link> = [Link { actor: request.thread, waiter: none, lock: none }]
-  var pieces = List<Piece>()
+  var pieces = List<Piece>()  // The latest comes first, until the walk is over.
+  var stack = List<Frame>()  // This isn't recursion, since a chain can be as long as the roster.
   var cursor = request.end  // Every tick from here on has been assigned.
   var frame = Frame {
     actor: request.thread,
@@ -73,9 +73,19 @@ pub fn Walker.walk(edit self, index: Index, request: Request) -> CriticalPath {
 
   @is_on_stack[frame.actor] = true
   loop {
+    invariant request.begin <= frame.floor and request.begin <= cursor <= request.end
+    invariant every waiting in stack { request.begin <= waiting.floor }
+    invariant (if stack.is_empty() { frame.floor } else { stack[0].floor }) == request.begin
+    invariant pieces.is_empty() == (cursor == request.end)
+    invariant if not pieces.is_empty() {
+      pieces[0].to == request.end and pieces[pieces.size - 1].from == cursor
+    }
+    invariant every piece in pieces { cursor <= piece.from < piece.to <= request.end }
+    invariant every i in 1..pieces.size { pieces[i].to == pieces[i - 1].from }
+
     if cursor <= frame.floor {
       @is_on_stack[frame.actor] = false
-      frame = @stack.pop() else break
+      frame = stack.pop() else break
       continue
     }
 
@@ -88,7 +98,7 @@ pub fn Walker.walk(edit self, index: Index, request: Request) -> CriticalPath {
       is_lock = index.actors[frame.actor].kind == :lock
       lock = if is_lock { frame.actor } else { links[frame.link].lock }
       links.push(Link { actor, waiter: frame.link, lock })
-      @stack.push(frame)
+      stack.push(frame)
       @is_on_stack[actor] = true
       position = index.timelines[actor].position_of(cursor - 1)
       frame = Frame { actor, link: links.size - 1, floor: from, position }
