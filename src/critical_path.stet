@@ -62,8 +62,8 @@ pub fn Walker.walk(edit self, index: Index, request: Request) -> CriticalPath {
 
   var links: List<Link> = [Link { actor: request.thread, waiter: none, lock: none }]
   var pieces = List<Piece>()  // The latest comes first, until the walk is over.
-  var stack = List<Frame>()  // This isn't recursion, since a chain can be as long as the roster.
-  var cursor = request.end  // Every tick from here on has been assigned.
+  var stack = List<Frame>()   // This isn't recursion, since a chain can be as long as the roster.
+  var cursor = request.end    // Every tick from here on has been assigned.
   var frame = Frame {
     actor: request.thread,
     link: 0,
@@ -80,6 +80,7 @@ pub fn Walker.walk(edit self, index: Index, request: Request) -> CriticalPath {
     invariant if not pieces.is_empty() {
       pieces[0].to == request.end and pieces[pieces.size - 1].from == cursor
     }
+
     invariant every piece in pieces { cursor <= piece.from < piece.to <= request.end }
     invariant every i in 1..pieces.size { pieces[i].to == pieces[i - 1].from }
 

@@ -60,18 +60,19 @@ data Mark { id: RequestId, tick: Tick, thread: ActorId, is_end: Bool }
 pub fn build(trace: Trace) -> Index {
   actors = trace.roster.actors
   var builders = actors.map(actor => Builder.new(actor.kind)), marks = List<Mark>()
-  damaged_pages = trace.each_event(event => {
+  var reader = trace.reader()
+  while reader.next() is some(event) {
     builders[event.actor].add(event)
     if event.change is :begin(id) | :end(id) {
       is_end = event.change is :end(_)
       marks.push(Mark { id, tick: event.tick, thread: event.actor, is_end })
     }
-  })
+  }
 
   losses = Losses {
     events: builders.sum(builder => i128(builder.lost_events)),
     unstopped_actors: builders.count(builder => not builder.has_stopped()),
-    damaged_pages,
+    damaged_pages: reader.damaged_pages,
   }
 
   var timelines = List<Timeline>()

@@ -34,6 +34,7 @@ pub type Builder {
   spans: List<Span> = [],
   pub readonly lost_events: Int = 0,
 }
+  claim every span in @spans { span.start <= @now }
 
 // A thread is taken to sleep until its first event, so waiting for one that doesn't exist yet means
 // waiting for whoever starts it.
@@ -43,6 +44,14 @@ pub fn Builder.new(kind: Kind) -> Builder {
 
 pub fn Builder.add(edit self, event: Event) {
   require event.tick >= @now, event.serial >= @next_serial
+
+  // If events are missing, the ticks since the last one that was seen end up in an unknown span.
+  claim if event.serial > old @next_serial and event.tick > old @now {
+    @spans.last() is some(last) and last.state is :unknown and last.start <= old @now
+  }
+
+  // What was already recorded stays as it was.
+  claim @spans.size >= (old @spans).size and @spans[..(old @spans).size] == old @spans
 
   if event.tick > @now {
     // If even one event is missing, anything could have happened since the last one that we saw.

@@ -121,6 +121,7 @@ fn tag_and_argument(change: Change) -> (Tag, u64?) {
 
 // A trace whose header has been read. Its pages begin at `pages_start`.
 pub type Trace { pub readonly roster: Roster, file: [u8], pages_start: Size }
+  where pages_start <= file.size
 
 pub fn open(file: [u8]) -> Trace fails Invalid {
   if not file.starts_with(magic) { fail :not_a_trace }
@@ -156,28 +157,49 @@ fn read_roster(names: [u8]) -> Roster {
   roster
 }
 
-// Visits the events of every intact page, in order, once a Checker has admitted them. Returns the
-// number of damaged pages, which it skips.
-pub inline fn Trace.each_event<E>(self, visit: fn(Event) fails E | Invalid) -> Int {
-  var checker = Checker.new(@roster), damaged_pages = 0
-  for start in @pages_start..@file.size by page_size {
-    page = @file[start..min(start + page_size, @file.size)]
-    if not is_intact(page) {
-      damaged_pages += 1
-      continue
-    }
+// Reads a trace's events in order. `at` is a position in `page`, which starts at `page_start`.
+pub type Reader {
+  file: [u8],
+  checker: Checker,
+  page_start: Size,
+  page: [u8] = [],
+  at: Int = 0,
+  tick: Tick = 0,
+  pub readonly damaged_pages: Size = 0,
+}
+  where page_start + page.size <= file.size,
+    0 <= at <= page.size,
+    damaged_pages <= page_start + page.size
 
-    var at = checksum_size, tick: Tick = 0
-    while at < page.size and page[at] != padding {
-      offset = start + at
-      event = read_event(page, edit at, tick) else fail Invalid.bad_event(offset)
-      checker.admit(event) catch fault { fail Invalid.faulty_event(offset, fault) }
-      tick = event.tick
-      visit(event)
-    }
+pub fn Trace.reader(self) -> Reader {
+  Reader { file: @file, checker: Checker.new(@roster), page_start: @pages_start }
+}
+
+// Returns the next event of an intact page, once a Checker has admitted it, or none at the end.
+pub inline fn Reader.next(edit self) -> Event? fails Invalid {
+  while @at == @page.size or @page[@at] == padding {
+    if not @turn_page() { return none }
   }
 
-  damaged_pages
+  offset = @page_start + @at
+  var at = @at
+  event = read_event(@page, edit at, @tick) else fail :bad_event(offset)
+  @checker.admit(event) catch fault { fail :faulty_event(offset, fault) }
+  @at = at
+  @tick = event.tick
+  event
+}
+
+// Returns false if there's no further page. A damaged one is counted, and treated as already read.
+fn Reader.turn_page(edit self) -> Bool {
+  start = @page_start + @page.size
+  if start == @file.size { return false }
+  page = @file[start..].first_items(page_size)
+  is_usable = is_intact(page)
+  (@page_start, @page, @at) = (start, page, if is_usable { checksum_size } else { page.size })
+  @tick = 0
+  if not is_usable { @damaged_pages += 1 }
+  true
 }
 
 fn is_intact(page: [u8]) -> Bool {

@@ -16,9 +16,10 @@ fn encode(all: [Event]) -> List<u8> {
 
 // Returns the events, and the number of damaged pages.
 fn decode(file: [u8]) -> (List<Event>, Int) {
-  var all = List<Event>()
-  damaged_pages = open(file).each_event(event => all.push(event))
-  (all, damaged_pages)
+  trace = open(file)
+  var reader = trace.reader(), all = List<Event>()
+  while reader.next() is some(event) { all.push(event) }
+  (all, reader.damaged_pages)
 }
 
 // A trace with one page, which has these bytes and the right checksum.

@@ -118,8 +118,8 @@ pub fn dump<E>(trace: Trace, add: fn([u8]) fails E) -> Int {
   actors = trace.roster.actors
   for actor in actors { add("{actor.kind.name} {actor.name}\n") }
 
-  var next_serials = List.filled(actors.size, 0), line = ""
-  trace.each_event(event => {
+  var next_serials = List.filled(actors.size, 0), line = "", reader = trace.reader()
+  while reader.next() is some(event) {
     name = actors[event.actor].name
     lost = event.serial - next_serials[event.actor]
     next_serials[event.actor] = event.serial + 1
@@ -141,5 +141,7 @@ pub fn dump<E>(trace: Trace, add: fn([u8]) fails E) -> Int {
     }
 
     add(line)
-  })
+  }
+
+  reader.damaged_pages
 }
