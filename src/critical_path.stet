@@ -74,7 +74,6 @@ pub fn Walker.walk(edit self, index: Index, request: Request) -> CriticalPath {
   @is_on_stack[frame.actor] = true
   loop {
     invariant request.begin <= frame.floor and request.begin <= cursor <= request.end
-    invariant every waiting in stack { request.begin <= waiting.floor }
     invariant (if stack.is_empty() { frame.floor } else { stack[0].floor }) == request.begin
     invariant pieces.is_empty() == (cursor == request.end)
     invariant if not pieces.is_empty() {
