@@ -4,3 +4,16 @@ set -eu
 
 printf 'thread t\n0 t alarm\n5 t run 0\n9 t stop\n' > tiny.txt
 "$PROGRAM" pack tiny.txt -o /dev/stdout | "$PROGRAM" dump - | diff tiny.txt -
+
+# A trace with losses survives the trip through text, byte for byte.
+"$PROGRAM" simulate -o trace --loss 3
+"$PROGRAM" dump trace | "$PROGRAM" pack - -o repacked
+cmp trace repacked
+
+# A trace that's cut short is still ranked, and the damage is reported.
+code=0
+head -c 400000 trace | "$PROGRAM" rank - > out 2> err || code=$?
+test "$code" = 3
+grep -qx 'blocked: skipped 1 damaged page' err
+grep -q 'ends without a stop: 55\.$' out
+grep -q ' unknown$' out

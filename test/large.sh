@@ -1,0 +1,29 @@
+#!/bin/sh
+# Runs the built program, $PROGRAM, on a long trace and on a very deep chain of waits.
+set -eu
+
+# About 12 million events. The planted causes are found, and the busy bystander isn't blamed.
+"$PROGRAM" simulate -o trace --requests 1000000
+"$PROGRAM" rank trace > slowest
+sed -n 4p slowest | grep -q 'disk: serving compactor, behind lock index$'
+grep -q 'disk: serving backup$' slowest
+"$PROGRAM" rank trace --slowest 100 > all
+grep -q '^1,000,000 of 1,000,000 requests' all
+test "$(grep -c -e metrics -e unknown all)" = 0
+
+# The printed pieces begin at 0, each follows the last, and they end at the printed duration.
+"$PROGRAM" explain trace | tr -d , | awk '
+  NR == 1 { duration = $4 }
+  NR > 3 && NF == 0 { is_past_path = 1 }
+  NR > 3 && !is_past_path { if ($1 != covered + 0) is_broken = 1; covered += $2 }
+  END { exit is_broken || duration == 0 || covered != duration }'
+
+# Each of 200,000 threads waits for the next, and the last waits for a timer.
+awk -v n=200000 'BEGIN {
+  for (i = 0; i < n; i++) print "thread t/" i
+  print "0 t/0 begin 1\n0 t/0 sleep\n50 t/" n - 1 " alarm"
+  for (i = n - 2; i >= 0; i--) print "50 t/" i + 1 " run 0\n50 t/" i " wake t/" i + 1
+  print "50 t/0 run 0\n50 t/0 end 1\n50 stop"
+}' | "$PROGRAM" pack - -o chain
+"$PROGRAM" explain chain | grep -q 't/199998 > t/199999: asleep on a timer$'
+"$PROGRAM" rank chain | grep -q '^100.0% .* t: asleep on a timer$'
