@@ -11,3 +11,18 @@
 3. Time hidden by missing events is labeled unknown. Losing events never moves blame from one cause to another.
 4. The ranking counts every tick of every slow request once, and a cause that many of them share comes above one freak delay.
 5. A damaged trace never crashes or hangs the command, and I'm told about the damage.
+
+## Other rules
+- A request lasts from its begin tick up to, but not including, its end tick.
+- A request is explained only if its id has one begin and then one end, on the same thread. Others are counted and left out.
+- A wait for a thread is blamed on all that the thread did during the wait, including jobs that were ahead in its queue. A wait for a lock is blamed on whoever held it at each tick.
+- A device ends the chain. The thread that it was serving is named, but not followed.
+- Before its event number 0, a thread counts as asleep, a lock as free and a device as idle.
+- Time is also unknown between two events that can't follow each other, such as a sleep and then a run, and where waits form a circle. A lock that's granted to a thread before that thread is woken makes such a circle.
+- A wakeup is believed, even if the waker's own events don't show it running then.
+- A damaged page is skipped, and its events count as missing. A damaged header is refused, and so is an intact page with an event that's malformed, out of order or names the wrong kind of thing.
+- Missing events alone don't change the exit code. The output ends by counting them.
+- The slowest share of requests is rounded up, and takes in all that tie with its fastest. A request of no ticks is never slow.
+- Of equally slow requests, `explain` picks the lowest id. Causes that tie are listed in order of first appearance.
+- A cause is the end of a chain, with the nearest lock on the way to it. All unknown time is one cause.
+- `pack` refuses to overwrite its input.
