@@ -14,11 +14,53 @@ pub type State =
 // A span lasts until the next one starts, and the last one lasts forever.
 pub data Span { start: Tick, state: State }
 
-// The first span starts at 0, and each later one starts later and has a different state.
+// What an actor's own events say that it was doing at a tick. This is the rule, for claims to use.
+pub spec fn recorded_state(kind: Kind, events: [Event], tick: Int) -> State {
+  next = events.find_where(event => event.tick > tick) else return :unknown
+  state_up_to(kind, if next == 0 { none } else { events[next - 1] }, events[next])
+}
+
+// The state from the previous event that was seen, if there's one, up to the next.
+pub spec fn state_up_to(kind: Kind, previous: Event?, next: Event) -> State {
+  if next.serial != (previous?.serial else -1) + 1 { return :unknown }
+
+  last: Change = previous?.change else if kind == :thread { :sleep } else { :release }
+  match (last, next.change) {
+    (:run(_) | :begin(_) | :end(_), :preempt | :sleep | :begin(_) | :end(_) | :stop) => :running
+    (:preempt | :wake(_) | :alarm, :run(_) | :stop) => :waiting_for_core
+    (:sleep, :wake(waker)) => :waiting_for(waker)
+    (:sleep, :alarm) => :on_timer
+    (:grant(holder), _) if kind == :lock => :waiting_for(holder)
+    (:grant(owner), _) if kind == :device => :serving(owner)
+    (:release, _) => :idle
+    else => :unknown
+  }
+}
+
+// Whether every tick of every span, up to the tick `end`, has the state that the events give it.
+pub spec fn agrees_with(spans: [Span], end: Int, kind: Kind, events: [Event]) -> Bool {
+  every at, span in spans {
+    every tick in span.start..(spans.get(at + 1)?.start else end) {
+      span.state == recorded_state(kind, events, tick)
+    }
+  }
+}
+
+spec fn rises_from_zero(spans: [Span]) -> Bool {
+  (spans.is_empty() or spans[0].start == 0) and every later in 0..spans.size {
+    every earlier in 0..later { spans[earlier].start < spans[later].start }
+  }
+}
+
+// Each span has a different state from the one before it.
 pub type Timeline { pub readonly spans: List<Span> }
+  claim not @spans.is_empty() and rises_from_zero(@spans)
 
 // Returns the position of the span that has this tick.
 pub fn Timeline.position_of(self, tick: Tick) -> Int {
+  claim 0 <= result < @spans.size and @spans[result].start <= tick
+  claim if @spans.get(result + 1) is some(next) { tick < next.start }
+
   @spans.partition_point(span => span.start <= tick) - 1
 }
 
@@ -27,23 +69,35 @@ type Phase = asleep | runnable | running | owned(ActorId) | unowned | stopped
 
 // Builds a Timeline. Its spans cover the ticks before `now`, which is that of the latest event.
 pub type Builder {
-  kind: Kind,
+  pub readonly kind: Kind,
   phase: Phase,
   now: Tick = 0,
   next_serial: Int = 0,
   spans: List<Span> = [],
   pub readonly lost_events: Int = 0,
+  pub readonly events: ProofOnly<List<Event>> = proof_only([]),  // All that were added.
 }
-  claim every span in @spans { span.start <= @now }
+  claim if @events.last() is some(last) {
+    @now == last.tick and @next_serial == last.serial + 1 and @phase == phase_after(last.change)
+  } else {
+    @now == 0 and @next_serial == 0 and @phase == first_phase(@kind)
+  }
+  claim 0 <= @lost_events <= @next_serial
+  claim every event in @events { event.tick <= @now }
+  claim every span in @spans { span.start < @now }
+  claim rises_from_zero(@spans) and (@now == 0 or not @spans.is_empty())
+  claim agrees_with(@spans, @now, @kind, @events)
 
-// A thread is taken to sleep until its first event, so waiting for one that doesn't exist yet means
-// waiting for whoever starts it.
 pub fn Builder.new(kind: Kind) -> Builder {
-  Builder { kind, phase: if kind == :thread { :asleep } else { :unowned } }
+  claim result.kind == kind and result.events.is_empty()
+
+  Builder { kind, phase: first_phase(kind) }
 }
 
 pub fn Builder.add(edit self, event: Event) {
   require event.tick >= @now, event.serial >= @next_serial
+
+  claim @events == old @events + [event] and @kind == old @kind
 
   // If events are missing, the ticks since the last one that was seen end up in an unknown span.
   claim if event.serial > old @next_serial and event.tick > old @now {
@@ -53,28 +107,56 @@ pub fn Builder.add(edit self, event: Event) {
   // What was already recorded stays as it was.
   claim @spans.size >= (old @spans).size and @spans[..(old @spans).size] == old @spans
 
+  proof one_more_event(@kind, @events, event)
   if event.tick > @now {
     // If even one event is missing, anything could have happened since the last one that we saw.
     is_next = event.serial == @next_serial
-    @continue_as(if is_next { state_between(@kind, @phase, event.change) } else { :unknown })
+    state = if is_next { state_between(@kind, @phase, event.change) } else { State.unknown }
+    prove state == state_up_to(@kind, @events.last(), event)
+    continue_as(edit @spans, @now, state)
   }
 
   @lost_events += event.serial - @next_serial
   @next_serial = event.serial + 1
   @phase = phase_after(event.change)
   @now = event.tick
+  @events = proof_only(@events + [event])
+}
+
+// A new event settles the ticks since the one before it, and no others.
+proof fn one_more_event(kind: Kind, events: [Event], event: Event) {
+  spec now = events.last()?.tick else 0
+
+  require every earlier in events { earlier.tick <= now }
+
+  claim every tick in 0..now {
+    recorded_state(kind, events + [event], tick) == recorded_state(kind, events, tick)
+  }
+
+  claim every tick in now..event.tick {
+    recorded_state(kind, events + [event], tick) == state_up_to(kind, events.last(), event)
+  }
 }
 
 pub fn Builder.has_stopped(self) -> Bool { @phase is :stopped }
 
 pub fn Builder.finish(take self) -> Timeline {
-  @continue_as(:unknown)
-  Timeline { spans: take @spans }
+  claim agrees_with(result.spans, Int.max_value(), old @kind, old @events)
+
+  var spans = take @spans
+  continue_as(edit spans, @now, :unknown)
+  Timeline { spans }
 }
 
-fn Builder.continue_as(edit self, state: State) {
-  if @spans.last() is some(last) and last.state == state { return }
-  @spans.push(Span { start: @now, state })
+fn continue_as(edit spans: List<Span>, now: Tick, state: State) {
+  if spans.last() is some(last) and last.state == state { return }
+  spans.push(Span { start: now, state })
+}
+
+// A thread is taken to sleep until its first event, so waiting for one that doesn't exist yet means
+// waiting for whoever starts it.
+fn first_phase(kind: Kind) -> Phase {
+  if kind == :thread { :asleep } else { :unowned }
 }
 
 table phase_after(change: Change) -> Phase {
