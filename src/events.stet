@@ -26,6 +26,26 @@ pub type Change =
 // Each actor's events are numbered 0, 1, 2… in `serial`, so a lost one leaves a gap in the numbers.
 pub data Event { tick: Tick, actor: ActorId, serial: Size, change: Change }
 
+// Whether time never goes back, and each actor's serial numbers rise.
+pub spec fn are_in_order(events: [Event]) -> Bool {
+  every j, later in events {
+    every i in 0..j {
+      events[i].tick <= later.tick
+        and (events[i].actor != later.actor or events[i].serial < later.serial)
+    }
+  }
+}
+
+// Whether all that the event names is in a roster of this size.
+pub spec fn is_declared(event: Event, actor_count: Int) -> Bool {
+  event.actor < actor_count
+    and if event.change is :wake(other) | :grant(other) { other < actor_count }
+}
+
+pub spec fn events_of(events: [Event], actor: Int) -> [Event] {
+  events.filter(event => event.actor == actor)
+}
+
 // The ways in which a trace can be wrong that no loss of events would explain.
 pub table Fault   | message: Str {
   bad_name        | "a name begins with a letter, and has only letters, digits and _ - . : /"
@@ -63,13 +83,31 @@ fn is_valid_name(name: Str) -> Bool {
 type Progress { kind: Kind, last_serial: Size? = none, is_stopped: Bool = false }
 
 // Checks a trace's events as they arrive, so that later stages can rely on their order and ids.
-pub type Checker { progress: List<Progress>, pub readonly now: Tick = 0 }
+pub type Checker {
+  progress: List<Progress>,
+  pub readonly now: Tick = 0,
+  pub readonly admitted: ProofOnly<List<Event>> = proof_only([]),
+}
+  claim are_in_order(@admitted)
+  claim every event in @admitted {
+    is_declared(event, @progress.size)
+      and event.tick <= @now
+      and @progress[event.actor].last_serial is some(last)
+      and event.serial <= last
+  }
+
+pub spec fn Checker.actor_count(self) -> Int { @progress.size }
 
 pub fn Checker.new(roster: Roster) -> Checker {
+  claim result.admitted.is_empty() and result.actor_count() == roster.actors.size
+
   Checker { progress: roster.actors.map(actor => Progress { kind: actor.kind }) }
 }
 
 pub fn Checker.admit(edit self, event: Event) {
+  claim @admitted == if succeeds { old @admitted + [event] } else { old @admitted }
+  claim @actor_count() == old @actor_count()
+
   if event.tick < @now { fail Fault.time_reversed }
   kind = @kind_of(event.actor)
   is_suitable = match event.change {
@@ -91,6 +129,7 @@ pub fn Checker.admit(edit self, event: Event) {
   progress.last_serial = event.serial
   progress.is_stopped = event.change is :stop
   @now = event.tick
+  @admitted = proof_only(@admitted + [event])
 }
 
 fn Checker.kind_of(self, id: ActorId) -> Kind {

@@ -1,8 +1,8 @@
 // The index of a trace: a timeline for each actor, and when each request began and ended.
 
-import ./events { Actor, ActorId, RequestId, Tick }
-import ./timeline { Builder, Timeline }
-import ./trace_file { Trace }
+import ./events { Actor, ActorId, Event, RequestId, Tick, are_in_order, events_of, is_declared }
+import ./timeline { Builder, Timeline, agrees_with }
+import ./trace_file { Reader, Trace }
 
 // A request lasts from the tick `begin` up to, but not including, the tick `end`.
 pub data Request { id: RequestId, thread: ActorId, begin: Tick, end: Tick } where begin <= end
@@ -23,13 +23,18 @@ pub data Losses {
   damaged_pages: Int,
 }
 
-pub data Index {
-  actors: List<Actor>,
-  timelines: List<Timeline>,  // In the same order as `actors`.
-  requests: List<Request>,    // In order of id.
-  incomplete: List<(RequestId, Defect)>,
-  losses: Losses,
+pub type Index {
+  pub readonly actors: List<Actor>,
+  pub readonly timelines: List<Timeline>,  // In the same order as `actors`.
+  pub readonly requests: List<Request>,    // In order of id.
+  pub readonly incomplete: List<(RequestId, Defect)>,
+  pub readonly losses: Losses,
+  pub readonly events: ProofOnly<List<Event>>,  // All that were read from the trace.
 }
+  claim are_in_order(@events) and every event in @events { is_declared(event, @actors.size) }
+  claim @timelines.size == @actors.size and every id, line in @timelines {
+    agrees_with(line.spans, Int.max_value(), @actors[id].kind, events_of(@events, id))
+  }
 
 pub type NoRequest = absent(RequestId) | incomplete(RequestId, Defect) | none_complete
 
@@ -58,10 +63,19 @@ pub fn Index.slowest(self) -> Request fails NoRequest {
 data Mark { id: RequestId, tick: Tick, thread: ActorId, is_end: Bool }
 
 pub fn build(trace: Trace) -> Index {
+  claim terminates
+  claim if succeeds { result.actors == trace.roster.actors }
+
   actors = trace.roster.actors
   var builders = actors.map(actor => Builder.new(actor.kind)), marks = List<Mark>()
   var reader = trace.reader()
   while reader.next() is some(event) {
+    decreases reader.bytes_left()
+    invariant builders.size == actors.size and reader.checker.actor_count() == actors.size
+    invariant every id, builder in builders {
+      builder.kind == actors[id].kind and builder.events == events_of(reader.checker.admitted, id)
+    }
+
     builders[event.actor].add(event)
     if event.change is :begin(id) | :end(id) {
       is_end = event.change is :end(_)
@@ -75,8 +89,15 @@ pub fn build(trace: Trace) -> Index {
     damaged_pages: reader.damaged_pages,
   }
 
+  all = all_events(reader)
   var timelines = List<Timeline>()
-  for builder in take builders { timelines.push(builder.finish()) }
+  for done, builder in take builders {
+    invariant timelines.size == done and every id, line in timelines {
+      agrees_with(line.spans, Int.max_value(), actors[id].kind, events_of(all, id))
+    }
+
+    timelines.push(builder.finish())
+  }
 
   // The sort is stable, so each request's marks stay in the trace's order.
   marks.sort_by_int(mark => mark.id)
@@ -88,7 +109,13 @@ pub fn build(trace: Trace) -> Index {
     })
   }
 
-  Index { actors, timelines, requests, incomplete, losses }
+  Index { actors, timelines, requests, incomplete, losses, events: all }
+}
+
+fn all_events(reader: Reader) -> ProofOnly<List<Event>> {
+  proved require reader.is_finished()
+
+  proof_only(reader.checker.admitted)
 }
 
 fn pair_up(marks: [Mark]) -> Request fails Defect {

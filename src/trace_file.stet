@@ -124,6 +124,8 @@ pub type Trace { pub readonly roster: Roster, file: [u8], pages_start: Size }
   where pages_start <= file.size
 
 pub fn open(file: [u8]) -> Trace fails Invalid {
+  claim terminates
+
   if not file.starts_with(magic) { fail :not_a_trace }
   var header = cursor.new(file)
   roster = {
@@ -160,7 +162,7 @@ fn read_roster(names: [u8]) -> Roster {
 // Reads a trace's events in order. `at` is a position in `page`, which starts at `page_start`.
 pub type Reader {
   file: [u8],
-  checker: Checker,
+  pub readonly checker: Checker,
   page_start: Size,
   page: [u8] = [],
   at: Int = 0,
@@ -171,13 +173,33 @@ pub type Reader {
     0 <= at <= page.size,
     damaged_pages <= page_start + page.size
 
+pub spec fn Reader.bytes_left(self) -> Int { @file.size - @page_start - @at }
+
+// Whether every page has been read or skipped.
+pub spec fn Reader.is_finished(self) -> Bool {
+  @page_start + @page.size == @file.size and (@at == @page.size or @page[@at] == padding)
+}
+
 pub fn Trace.reader(self) -> Reader {
+  claim result.checker.admitted.is_empty() and result.checker.actor_count() == @roster.actors.size
+
   Reader { file: @file, checker: Checker.new(@roster), page_start: @pages_start }
 }
 
 // Returns the next event of an intact page, once a Checker has admitted it, or none at the end.
 pub inline fn Reader.next(edit self) -> Event? fails Invalid {
+  claim @checker.actor_count() == old @checker.actor_count()
+  claim if succeeds {
+    match result {
+      some(event) =>
+        @checker.admitted == old @checker.admitted + [event] and @bytes_left() < old @bytes_left()
+      none => @checker.admitted == old @checker.admitted and @is_finished()
+    }
+  }
+
   while @at == @page.size or @page[@at] == padding {
+    decreases @file.size - @page_start - @page.size
+
     if not @turn_page() { return none }
   }
 
