@@ -1,5 +1,7 @@
 // The index of a trace: a timeline for each actor, and when each request began and ended.
 
+part proofs/index
+
 import ./events { Actor, ActorId, Event, RequestId, Tick, are_in_order, events_of, is_declared }
 import ./timeline { Builder, Timeline, agrees_with }
 import ./trace_file { Reader, Trace }
@@ -8,6 +10,31 @@ import ./trace_file { Reader, Trace }
 pub data Request { id: RequestId, thread: ActorId, begin: Tick, end: Tick } where begin <= end
 
 pub fn Request.duration(self) -> Tick { @end - @begin }
+
+// The events that begin or end the request with this id.
+pub spec fn events_for(events: [Event], id: Int) -> [Event] {
+  events.filter(event => event.change is :begin(named) | :end(named) and named == id)
+}
+
+// Whether the events begin this request once and then end it once, at its ticks and on its thread.
+pub spec fn is_recorded(request: Request, events: [Event]) -> Bool {
+  events_for(events, request.id) is [first, last]
+    and first.change is :begin(_)
+    and last.change is :end(_)
+    and (first.tick, first.actor) == (request.begin, request.thread)
+    and (last.tick, last.actor) == (request.end, request.thread)
+}
+
+// Whether these are all the requests that the events record and no others, once each, by rising id.
+pub spec fn are_requests_of(requests: [Request], events: [Event]) -> Bool {
+  (every request in requests { is_recorded(request, events) })
+    and (every request: Request {
+      if is_recorded(request, events) { requests.has(request) }
+    })
+    and (every j, later in requests {
+      every i in 0..j { requests[i].id < later.id }
+    })
+}
 
 // Why a request's duration isn't known.
 pub table Defect | message: Str {
@@ -35,6 +62,7 @@ pub type Index {
   claim @timelines.size == @actors.size and every id, line in @timelines {
     agrees_with(line.spans, Int.max_value(), @actors[id].kind, events_of(@events, id))
   }
+  claim are_requests_of(@requests, @events)
 
 pub type NoRequest = absent(RequestId) | incomplete(RequestId, Defect) | none_complete
 
@@ -49,6 +77,9 @@ NoRequest is Shown {
 }
 
 pub fn Index.request(self, id: RequestId) -> Request fails NoRequest {
+  claim succeeds == @requests.any(request => request.id == id)
+  claim if succeeds { result.id == id and @requests.has(result) }
+
   if @requests.first_where(request => request.id == id) is some(request) { return request }
   (_, defect) = @incomplete.first_where(entry => entry.0 == id) else fail :absent(id)
   fail :incomplete(id, defect)
@@ -56,6 +87,14 @@ pub fn Index.request(self, id: RequestId) -> Request fails NoRequest {
 
 // Of several that are equally slow, this returns the one with the lowest id.
 pub fn Index.slowest(self) -> Request fails NoRequest {
+  claim fails == @requests.is_empty()
+  claim if succeeds {
+    @requests.has(result) and every other in @requests {
+      other.duration() < result.duration()
+        or (other.duration() == result.duration() and result.id <= other.id)
+    }
+  }
+
   @requests.min_by(request => (-request.duration(), request.id)) else fail :none_complete
 }
 
@@ -63,6 +102,7 @@ pub fn Index.slowest(self) -> Request fails NoRequest {
 data Mark { id: RequestId, tick: Tick, thread: ActorId, is_end: Bool }
 
 pub fn build(trace: Trace) -> Index {
+  claim never panics
   claim terminates
   claim if succeeds { result.actors == trace.roster.actors }
 
@@ -75,6 +115,8 @@ pub fn build(trace: Trace) -> Index {
     invariant every id, builder in builders {
       builder.kind == actors[id].kind and builder.events == events_of(reader.checker.admitted, id)
     }
+
+    invariant marks == marks_in(reader.checker.admitted)
 
     builders[event.actor].add(event)
     if event.change is :begin(id) | :end(id) {
@@ -99,16 +141,7 @@ pub fn build(trace: Trace) -> Index {
     timelines.push(builder.finish())
   }
 
-  // The sort is stable, so each request's marks stay in the trace's order.
-  marks.sort_by_int(mark => mark.id)
-  var requests = List<Request>(), incomplete = List<(RequestId, Defect)>()
-  for group in marks.chunks_by(mark => mark.id) {
-    requests.push(pair_up(group) catch defect {
-      incomplete.push((group[0].id, defect))
-      continue
-    })
-  }
-
+  (requests, incomplete) = pair_all(marks, all)
   Index { actors, timelines, requests, incomplete, losses, events: all }
 }
 
@@ -116,6 +149,59 @@ fn all_events(reader: Reader) -> ProofOnly<List<Event>> {
   proved require reader.is_finished()
 
   proof_only(reader.checker.admitted)
+}
+
+fn pair_all(
+  take marks: List<Mark>,
+  events: ProofOnly<List<Event>>,
+) -> (List<Request>, List<(RequestId, Defect)>) {
+  proved require marks == marks_in(events) and are_in_order(events)
+
+  claim never panics
+  claim are_requests_of(result.0, events)
+
+  // The sort is stable, so each request's marks stay in the trace's order.
+  spec unsorted = marks
+  marks.sort_by_int(mark => mark.id)
+  prove every id: Int { are_alike(marks_for(marks, id), marks_for(unsorted, id)) } by {
+    sorting_keeps_marks(marks, unsorted, id)
+  }
+
+  groups = marks.chunks_by(mark => mark.id)
+  proof groups_are_by_id(marks)
+  prove every request: Request {
+    if is_recorded(request, events) {
+      any group in groups { group[0].id == request.id }
+    }
+  } by {
+    marks_match_events(events, request.id)
+    prove marks_for(marks, request.id).size == 2
+    prove marks.has(marks_for(marks, request.id)[0])
+  }
+
+  var requests = List<Request>(), incomplete = List<(RequestId, Defect)>()
+  for done, group in groups {
+    invariant every request in requests { is_recorded(request, events) }
+    invariant every request in requests { done > 0 and request.id <= groups[done - 1][0].id }
+    invariant every j, later in requests {
+      every i in 0..j { requests[i].id < later.id }
+    }
+
+    invariant every request: Request {
+      if is_recorded(request, events) and done > 0 and request.id <= groups[done - 1][0].id {
+        requests.has(request)
+      }
+    }
+
+    proof marks_match_events(events, group[0].id)
+    prove are_alike(group, events_for(events, group[0].id).map(event => mark_of(event)))
+    requests.push(pair_up(group) catch defect {
+      incomplete.push((group[0].id, defect))
+      continue
+    })
+  }
+
+  (requests, incomplete)
 }
 
 fn pair_up(marks: [Mark]) -> Request fails Defect {
