@@ -4,6 +4,7 @@
 // sleep. A lock passes it on to whoever held the lock at each tick, which needn't be the last
 // holder.
 
+import ./blame { blame_at, follow, includes, state_at }
 import ./events { ActorId, Tick }
 import ./index { Index, Request }
 import ./timeline { State }
@@ -11,8 +12,9 @@ import ./timeline { State }
 // One step in a chain of waits. Pieces share the steps that their chains have in common.
 pub data Link {
   actor: ActorId,
-  waiter: Size?,   // The link that was waiting for this one, or none for the request's own thread.
+  waiter: Size?,  // The link that was waiting for this one, or none for the request's own thread.
   lock: ActorId?,  // The nearest lock among the links that were waiting for this one.
+  chain: ProofOnly<List<ActorId>>,  // Its waiters' actors, and then its own.
 }
 
 // From the tick `from` up to `to`, the chain ended at `link`, whose actor was in this state.
@@ -20,12 +22,33 @@ pub data Piece { from: Tick, to: Tick, link: Size, state: State }
 
 pub fn Piece.ticks(self) -> Int { @to - @from }
 
-pub data CriticalPath { links: List<Link>, pieces: List<Piece> }
+pub type CriticalPath { pub readonly links: List<Link>, pub readonly pieces: List<Piece> }
+  claim are_linked(@links) and every piece in @pieces { piece.link < @links.size }
+
+// Whether each link's chain is the one that's found by going from waiter to waiter.
+pub spec fn are_linked(links: [Link]) -> Bool {
+  every at, link in links {
+    match link.waiter {
+      some(waiter) => waiter < at and link.chain == links[waiter].chain + [link.actor]
+      none => link.chain == [link.actor]
+    }
+  }
+}
 
 // Returns who waited for whom during a piece, beginning with the request's own thread.
 pub fn CriticalPath.chain(self, piece: Piece) -> List<ActorId> {
+  require piece.link < @links.size
+
+  claim result == @links[piece.link].chain
+
   var actors = List<ActorId>(), next: Size? = piece.link
   while next is some(at) {
+    invariant if next is some(left) {
+      left < @links.size and @links[left].chain + actors.reversed() == @links[piece.link].chain
+    } else {
+      actors.reversed() == @links[piece.link].chain
+    }
+
     actors.push(@links[at].actor)
     next = @links[at].waiter
   }
@@ -43,24 +66,65 @@ pub spec fn covers_exactly(pieces: [Piece], begin: Int, end: Int) -> Bool {
     and (every i in 1..pieces.size { pieces[i - 1].to == pieces[i].from })
 }
 
+// Whether the piece has the chain and the state that the events give to each one of its ticks.
+pub spec fn is_blamed_rightly(index: Index, thread: ActorId, links: [Link], piece: Piece) -> Bool {
+  piece.link < links.size and every tick in piece.from..piece.to {
+    blame_at(index, thread, tick).chain == links[piece.link].chain
+      and blame_at(index, thread, tick).state == piece.state
+  }
+}
+
 // An actor that takes the blame back to the tick `floor`, and the span that the walk has reached in
 // its timeline.
 data Frame { actor: ActorId, link: Size, floor: Tick, position: Int }
 
-// Scratch space that can be reused for many requests in one index. It's all false between walks.
+// Whether the request's waits lead to this frame at every tick from its floor up to the cursor.
+spec fn is_reached(
+  index: Index,
+  thread: ActorId,
+  links: [Link],
+  frame: Frame,
+  cursor: Int,
+) -> Bool {
+  frame.link < links.size
+    and links[frame.link].actor == frame.actor
+    and frame.actor < index.timelines.size
+    and 0 <= frame.position < index.timelines[frame.actor].spans.size
+    and cursor <= (index.timelines[frame.actor].spans.get(frame.position + 1)?.start else cursor)
+    and every tick in frame.floor..cursor {
+      blame_at(index, thread, tick) == follow(index, links[frame.link].chain, tick)
+    }
+}
+
+// Scratch space that can be reused for many requests in one index.
 pub type Walker { is_on_stack: List<Bool> }
+  claim every flag in @is_on_stack { not flag }
+
+pub spec fn Walker.suits(self, index: Index) -> Bool { @is_on_stack.size == index.actors.size }
 
 pub fn Walker.new(index: Index) -> Walker {
+  claim result.suits(index)
+
   Walker { is_on_stack: List.filled(index.actors.size, false) }
 }
 
 pub fn Walker.walk(edit self, index: Index, request: Request) -> CriticalPath {
+  proved require @suits(index) and request.thread < index.actors.size
+
+  claim never panics
+  claim terminates
+  claim @suits(index)
   claim covers_exactly(result.pieces, request.begin, request.end)
+  claim every piece in result.pieces {
+    is_blamed_rightly(index, request.thread, result.links, piece)
+  }
 
   // Nobody is blamed for merely waiting: the chain is followed to its end.
   claim every piece in result.pieces { piece.state is not :waiting_for(_) }
 
-  var links: List<Link> = [Link { actor: request.thread, waiter: none, lock: none }]
+  var links: List<Link> = [
+    Link { actor: request.thread, waiter: none, lock: none, chain: proof_only([request.thread]) },
+  ]
   var pieces = List<Piece>()  // The latest comes first, until the walk is over.
   var stack = List<Frame>()   // This isn't recursion, since a chain can be as long as the roster.
   var cursor = request.end    // Every tick from here on has been assigned.
@@ -73,6 +137,14 @@ pub fn Walker.walk(edit self, index: Index, request: Request) -> CriticalPath {
 
   @is_on_stack[frame.actor] = true
   loop {
+    decreases (
+      cursor,
+      if cursor <= frame.floor {
+        index.actors.size + 1 + stack.size
+      } else {
+        @is_on_stack.count(flag => not flag)
+      },
+    )
     invariant request.begin <= frame.floor and request.begin <= cursor <= request.end
     invariant (if stack.is_empty() { frame.floor } else { stack[0].floor }) == request.begin
     invariant pieces.is_empty() == (cursor == request.end)
@@ -83,6 +155,24 @@ pub fn Walker.walk(edit self, index: Index, request: Request) -> CriticalPath {
     invariant every piece in pieces { cursor <= piece.from < piece.to <= request.end }
     invariant every i in 1..pieces.size { pieces[i].to == pieces[i - 1].from }
 
+    invariant are_linked(links) and @is_on_stack.size == index.actors.size
+    invariant every piece in pieces { is_blamed_rightly(index, request.thread, links, piece) }
+    invariant is_reached(index, request.thread, links, frame, cursor)
+    invariant every waiter in stack {
+      request.begin <= waiter.floor and is_reached(index, request.thread, links, waiter, cursor)
+    }
+
+    invariant links[frame.link].chain == stack.map(waiter => waiter.actor) + [frame.actor]
+    invariant every depth, waiter in stack {
+      links[waiter.link].chain == links[frame.link].chain[..depth + 1]
+    }
+
+    invariant every j, later in links[frame.link].chain {
+      every i in 0..j { links[frame.link].chain[i] != later }
+    }
+
+    invariant every id, flag in @is_on_stack { flag == includes(links[frame.link].chain, id) }
+
     if cursor <= frame.floor {
       @is_on_stack[frame.actor] = false
       frame = stack.pop() else break
@@ -90,14 +180,22 @@ pub fn Walker.walk(edit self, index: Index, request: Request) -> CriticalPath {
     }
 
     spans = index.timelines[frame.actor].spans
-    while spans[frame.position].start >= cursor { frame.position -= 1 }
+    while spans[frame.position].start >= cursor {
+      invariant 0 <= frame.position < spans.size
+        and cursor <= (spans.get(frame.position + 1)?.start else cursor)
+
+      frame.position -= 1
+    }
+
     span = spans[frame.position]
     from = max(span.start, frame.floor)
+    prove every tick in from..cursor { state_at(index, frame.actor, tick) == span.state }
 
     if span.state is :waiting_for(actor) and not @is_on_stack[actor] {
       is_lock = index.actors[frame.actor].kind == :lock
       lock = if is_lock { frame.actor } else { links[frame.link].lock }
-      links.push(Link { actor, waiter: frame.link, lock })
+      spec chain = links[frame.link].chain + [actor]
+      links.push(Link { actor, waiter: frame.link, lock, chain: proof_only(chain) })
       stack.push(frame)
       @is_on_stack[actor] = true
       position = index.timelines[actor].position_of(cursor - 1)

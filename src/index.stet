@@ -63,6 +63,7 @@ pub type Index {
     agrees_with(line.spans, Int.max_value(), @actors[id].kind, events_of(@events, id))
   }
   claim are_requests_of(@requests, @events)
+  claim every request in @requests { request.thread < @actors.size }
 
 pub type NoRequest = absent(RequestId) | incomplete(RequestId, Defect) | none_complete
 

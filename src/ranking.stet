@@ -68,8 +68,12 @@ fn threshold_for(requests: [Request], slowness: Slowness) -> Tick {
 }
 
 fn count_votes(index: Index, groups: Groups, requests: [Request]) -> Map<Cause, Standing> {
+  proved require every request in requests { index.requests.has(request) }
+
   var walker = Walker.new(index), totals = Map<Cause, Standing>()
   for request in requests {
+    invariant walker.suits(index)
+
     for cause, ticks in groups.tally(walker.walk(index, request)) {
       votes = whole_vote.mul_div(ticks, request.duration(), :floor)
         else panic("a cause takes no longer than its request")

@@ -11,6 +11,8 @@ import ./timeline { State }
 // Writes a request's critical path and its total for each cause. A path can be very long, so it's
 // passed to `add` a line at a time.
 pub fn explain<E>(index: Index, request: Request, add: fn([u8]) fails E) {
+  proved require index.requests.has(request)
+
   var walker = Walker.new(index)
   path = walker.walk(index, request)
   totals = Groups.new(index.actors).tally(path)

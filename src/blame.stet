@@ -1,0 +1,56 @@
+// The rule for who's to blame, one tick at a time and straight from the events. It's only for
+// claims.
+
+import ./events { ActorId, events_of }
+import ./index { Index }
+import ./timeline { State, recorded_state }
+
+// What an actor's own events say that it was doing.
+pub spec fn state_at(index: Index, actor: ActorId, tick: Int) -> State {
+  opaque
+
+  claim if result is :waiting_for(other) | :serving(other) { other < index.actors.size }
+
+  declared = index.actors.get(actor) else return :unknown
+  recorded_state(declared.kind, events_of(index.events, actor), tick)
+}
+
+// Who waited for whom, beginning with a request's own thread, and what the last of them was doing.
+pub spec data Blame { chain: List<ActorId>, state: State }
+
+pub spec fn blame_at(index: Index, thread: ActorId, tick: Int) -> Blame {
+  follow(index, [thread], tick)
+}
+
+// Follows the waits onward from the end of a chain, until one of them leads back into it.
+pub spec fn follow(index: Index, chain: [ActorId], tick: Int) -> Blame {
+  decreases count_outside(chain, index.actors.size)
+
+  last = chain.last() else return Blame { chain, state: :unknown }
+  match state_at(index, last, tick) {
+    :waiting_for(next) if chain.has(next) => Blame { chain, state: :unknown }
+    :waiting_for(next) => {
+      proof chain_uses_up_actors(chain, next, index.actors.size)
+      follow(index, chain + [next], tick)
+    }
+    state => Blame { chain, state }
+  }
+}
+
+pub spec fn includes(chain: [ActorId], id: Int) -> Bool {
+  any actor in chain { actor == id }
+}
+
+spec fn count_outside(chain: [ActorId], actor_count: Int) -> Int {
+  claim result >= 0
+
+  if actor_count <= 0 { return 0 }
+  count_outside(chain, actor_count - 1) + if includes(chain, actor_count - 1) { 0 } else { 1 }
+}
+
+proof fn chain_uses_up_actors(chain: [ActorId], next: ActorId, actor_count: Int) {
+  require not chain.has(next)
+
+  claim count_outside(chain + [next], actor_count)
+    == count_outside(chain, actor_count) - if next < actor_count { 1 } else { 0 }
+}
