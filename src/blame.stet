@@ -41,14 +41,14 @@ pub spec fn includes(chain: [ActorId], id: Int) -> Bool {
   any actor in chain { actor == id }
 }
 
-spec fn count_outside(chain: [ActorId], actor_count: Int) -> Int {
+pub spec fn count_outside(chain: [ActorId], actor_count: Int) -> Int {
   claim result >= 0
 
   if actor_count <= 0 { return 0 }
   count_outside(chain, actor_count - 1) + if includes(chain, actor_count - 1) { 0 } else { 1 }
 }
 
-proof fn chain_uses_up_actors(chain: [ActorId], next: ActorId, actor_count: Int) {
+pub proof fn chain_uses_up_actors(chain: [ActorId], next: ActorId, actor_count: Int) {
   require not chain.has(next)
 
   claim count_outside(chain + [next], actor_count)

@@ -39,10 +39,13 @@ pub spec fn are_linked(links: [Link]) -> Bool {
 pub fn CriticalPath.chain(self, piece: Piece) -> List<ActorId> {
   require piece.link < @links.size
 
+  claim never panics
+  claim terminates
   claim result == @links[piece.link].chain
 
   var actors = List<ActorId>(), next: Size? = piece.link
   while next is some(at) {
+    decreases if next is some(left) { left + 1 } else { 0 }
     invariant if next is some(left) {
       left < @links.size and @links[left].chain + actors.reversed() == @links[piece.link].chain
     } else {
@@ -211,4 +214,18 @@ pub fn Walker.walk(edit self, index: Index, request: Request) -> CriticalPath {
 
   pieces.reverse()
   CriticalPath { links, pieces }
+}
+
+pub fn path_for(index: Index, request: Request) -> CriticalPath {
+  proved require index.requests.has(request)
+
+  claim never panics
+  claim terminates
+  claim covers_exactly(result.pieces, request.begin, request.end)
+  claim every piece in result.pieces {
+    is_blamed_rightly(index, request.thread, result.links, piece)
+  }
+
+  var walker = Walker.new(index)
+  walker.walk(index, request)
 }

@@ -2,7 +2,7 @@
 
 import unicode
 import ./causes { Cause, Groups, group_name }
-import ./critical_path { CriticalPath, Piece, Walker }
+import ./critical_path { CriticalPath, Piece, path_for }
 import ./events { Actor, ActorId, Kind }
 import ./index { Index, Request }
 import ./ranking { Ranking, whole_vote }
@@ -13,8 +13,7 @@ import ./timeline { State }
 pub fn explain<E>(index: Index, request: Request, add: fn([u8]) fails E) {
   proved require index.requests.has(request)
 
-  var walker = Walker.new(index)
-  path = walker.walk(index, request)
+  path = path_for(index, request)
   totals = Groups.new(index.actors).tally(path)
   duration = request.duration()
   own_ticks = totals.get(:own(:running)) else 0

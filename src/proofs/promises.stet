@@ -1,0 +1,131 @@
+// The promises, for one actor and then for one chain, at one tick.
+
+part of promises
+
+spec fn next_event(events: [Event], tick: Int) -> Event? {
+  at = try events.find_where(event => event.tick > tick)
+  events[at]
+}
+
+spec fn previous_event(events: [Event], tick: Int) -> Event? {
+  at = try events.find_where(event => event.tick > tick)
+  events.get(at - 1)
+}
+
+proof fn known_state_is_surrounded(index: Index, actor: ActorId, tick: Int) {
+  require state_at(index, actor, tick) is not :unknown
+
+  spec own = events_of(index.events, actor)
+  spec previous = previous_event(own, tick)
+  claim actor < index.actors.size
+    and next_event(own, tick) is some(next)
+    and surround(index, actor, tick, previous, next)
+    and state_at(index, actor, tick) == state_up_to(index.actors[actor].kind, previous, next)
+  claim not is_hidden(index, actor, tick)
+  claim if state_at(index, actor, tick) is :waiting_for(other) { awaits(index, actor, other, tick) }
+}
+
+proof fn own_events_are_in_order(events: [Event], actor: Int) {
+  require are_in_order(events)
+
+  claim are_in_order(events_of(events, actor))
+}
+
+proof fn surrounded_state_is_known(
+  index: Index,
+  actor: ActorId,
+  tick: Int,
+  previous: Event?,
+  next: Event,
+) {
+  require actor < index.actors.size and surround(index, actor, tick, previous, next)
+
+  claim state_at(index, actor, tick) == state_up_to(index.actors[actor].kind, previous, next)
+
+  own = events_of(index.events, actor)
+  own_events_are_in_order(index.events, actor)
+  prove every event in own { event.actor == actor }
+  prove own.has(next)
+  prove if previous is some(last) { own.has(last) }
+  prove next_event(own, tick) == next
+  prove previous_event(own, tick) == previous
+}
+
+spec fn has_fewer_events(lossy: Index, whole: Index) -> Bool {
+  lossy.actors == whole.actors and every event in lossy.events { whole.events.has(event) }
+}
+
+proof fn state_survives(whole: Index, lossy: Index, actor: ActorId, tick: Int) {
+  require has_fewer_events(lossy, whole)
+
+  claim state_at(lossy, actor, tick) is :unknown
+    or state_at(lossy, actor, tick) == state_at(whole, actor, tick)
+
+  if state_at(lossy, actor, tick) is not :unknown {
+    known_state_is_surrounded(lossy, actor, tick)
+    own = events_of(lossy.events, actor)
+    if next_event(own, tick) is some(next) {
+      surrounded_state_is_known(whole, actor, tick, previous_event(own, tick), next)
+    }
+  }
+}
+
+proof fn following_adds_waits(index: Index, start: [ActorId], tick: Int) {
+  require not start.is_empty()
+  decreases count_outside(start, index.actors.size)
+
+  spec found = follow(index, start, tick)
+  claim start.is_prefix_of(found.chain)
+  claim every i in start.size..found.chain.size {
+    state_at(index, found.chain[i - 1], tick) == :waiting_for(found.chain[i])
+  }
+
+  claim found.state is :unknown
+    or found.state == state_at(index, found.chain[found.chain.size - 1], tick)
+
+  if state_at(index, start[start.size - 1], tick) is :waiting_for(next) and not start.has(next) {
+    chain_uses_up_actors(start, next, index.actors.size)
+    following_adds_waits(index, start + [next], tick)
+  }
+}
+
+spec fn follows_waits(index: Index, thread: ActorId, tick: Int) -> Bool {
+  found = blame_at(index, thread, tick)
+  found.chain.first() == thread
+    and (every i in 1..found.chain.size { awaits(index, found.chain[i - 1], found.chain[i], tick) })
+    and (found.state is :unknown
+      or every actor in found.chain { not is_hidden(index, actor, tick) })
+}
+
+proof fn blame_follows_waits(index: Index, thread: ActorId, tick: Int) {
+  claim follows_waits(index, thread, tick)
+
+  following_adds_waits(index, [thread], tick)
+  prove every actor: ActorId {
+    if state_at(index, actor, tick) is not :unknown {
+      not is_hidden(index, actor, tick)
+        and if state_at(index, actor, tick) is :waiting_for(other) {
+          awaits(index, actor, other, tick)
+        }
+    }
+  } by {
+    known_state_is_surrounded(index, actor, tick)
+  }
+}
+
+proof fn blame_survives(whole: Index, lossy: Index, start: [ActorId], tick: Int) {
+  require has_fewer_events(lossy, whole) and not start.is_empty()
+  decreases count_outside(start, lossy.actors.size)
+
+  spec truth = follow(whole, start, tick)
+  spec found = follow(lossy, start, tick)
+  claim found == truth or (found.state is :unknown and found.chain.is_prefix_of(truth.chain))
+
+  last = start[start.size - 1]
+  state_survives(whole, lossy, last, tick)
+  following_adds_waits(whole, start, tick)
+  if state_at(lossy, last, tick) is :waiting_for(next) and not start.has(next) {
+    chain_uses_up_actors(start, next, lossy.actors.size)
+    blame_survives(whole, lossy, start + [next], tick)
+  }
+}
