@@ -1,7 +1,13 @@
 // Sorts the pieces of a path into causes, which can be compared from one request to the next.
 
-import ./critical_path { CriticalPath, Piece }
+part proofs/causes
+
+import ./blame { Blame, blame_at }
+import ./critical_path {
+  CriticalPath, Piece, covers_exactly, has_nearest_lock, is_path_for, nearest_lock,
+}
 import ./events { Actor, ActorId, Kind }
+import ./index { Index, Request }
 import ./timeline { State }
 
 // Every actor in a cause is the first of its group, and stands for the whole group.
@@ -14,21 +20,87 @@ pub type Cause =
 // are named that way. Otherwise a cause would be split by which of them happened to be involved.
 pub fn group_name(actor: Actor) -> Str { actor.name.cut('/').0 }
 
+pub spec fn are_grouped(one: Actor, other: Actor) -> Bool {
+  one.kind == other.kind and one.name.cut('/').0 == other.name.cut('/').0
+}
+
+pub spec fn first_of_group(actors: [Actor], id: ActorId) -> ActorId {
+  actor = actors.get(id) else return id
+  ActorId.of(actors.find_where(other => are_grouped(other, actor)) else id) else id
+}
+
+// The cause of a tick that has this blame. This is the rule, for claims to use.
+pub spec fn cause_for(actors: [Actor], blame: Blame) -> Cause {
+  if blame.state is :unknown { return :unknown }
+  if blame.chain.size <= 1 { return :own(blame.state) }
+
+  last = blame.chain.size - 1
+  lock: ActorId? = if nearest_lock(actors, blame.chain[..last]) is some(id) {
+    first_of_group(actors, id)
+  } else {
+    none
+  }
+
+  state = if blame.state is :serving(owner) {
+    State.serving(first_of_group(actors, owner))
+  } else {
+    blame.state
+  }
+
+  :other(first_of_group(actors, blame.chain[last]), state, lock)
+}
+
+// How many of a request's ticks the events put down to this cause.
+pub spec fn ticks_due_to(cause: Cause, index: Index, request: Request) -> Int {
+  claim 0 <= result <= request.end - request.begin
+
+  range_list(request.begin, request.end).count(tick => {
+    cause_for(index.actors, blame_at(index, request.thread, tick)) == cause
+  })
+}
+
+// Whether the totals have just the causes that delayed the request, each with its own ticks.
+pub spec fn is_tally_for(totals: Map<Cause, Int>, index: Index, request: Request) -> Bool {
+  totals.values().sum() == request.end - request.begin and every cause: Cause {
+    match totals.get(cause) {
+      some(ticks) => ticks > 0 and ticks == ticks_due_to(cause, index, request)
+      none => ticks_due_to(cause, index, request) == 0
+    }
+  }
+}
+
 // For each actor, the first one of its group.
-pub type Groups { firsts: List<ActorId> }
+pub type Groups { firsts: List<ActorId>, pub readonly actors: ProofOnly<List<Actor>> }
+  claim @firsts.size == @actors.size
+  claim every id: ActorId {
+    id >= @firsts.size or @firsts[id] == first_of_group(@actors, id)
+  }
 
 pub fn Groups.new(actors: [Actor]) -> Groups {
+  claim result.actors == actors
+
   var seen = Map<(Kind, Text), ActorId>(), firsts = List<ActorId>()
   for id, actor in actors {
+    invariant firsts.size == id
+    invariant every done: ActorId { done >= id or firsts[done] == first_of_group(actors, done) }
+    invariant every done in actors[..id] { seen.has((done.kind, group_name(done))) }
+    invariant every key, first in seen {
+      first < id
+        and key.0 == actors[first].kind
+        and key.1 == group_name(actors[first])
+        and every earlier in 0..first { not are_grouped(actors[earlier], actors[first]) }
+    }
+
     firsts.push(seen.get_or_insert((actor.kind, group_name(actor)), ActorId(id)))
   }
 
-  Groups { firsts }
+  Groups { firsts, actors: proof_only(actors) }
 }
 
 pub fn Groups.cause_of(self, path: CriticalPath, piece: Piece) -> Cause {
   // Unknown time is never credited to a cause, and known time never becomes unknown.
   claim (result is :unknown) == (piece.state is :unknown)
+  claim if has_nearest_locks(@actors, path) { result == cause_of_piece(@actors, path, piece) }
 
   if piece.state is :unknown { return :unknown }
   link = path.links[piece.link]
@@ -41,9 +113,20 @@ pub fn Groups.cause_of(self, path: CriticalPath, piece: Piece) -> Cause {
 pub fn Groups.tally(self, path: CriticalPath) -> Map<Cause, Int> {
   // Each piece's ticks are counted once.
   claim result.values().sum() == path.pieces.sum(piece => piece.to - piece.from)
+  claim every index: Index {
+    every request: Request {
+      if index.actors == @actors and is_path_for(path, index, request) {
+        is_tally_for(result, index, request)
+      }
+    }
+  } by {
+    pieces_add_up(index, request, path, result)
+  }
 
   var totals = Map<Cause, Int>()
-  for piece in path.pieces {
+  for done, piece in path.pieces {
+    invariant if has_nearest_locks(@actors, path) { are_totals(totals, @actors, path, done) }
+
     totals.get_or_insert(@cause_of(path, piece), 0) += piece.ticks()
   }
 

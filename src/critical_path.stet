@@ -5,7 +5,7 @@
 // holder.
 
 import ./blame { blame_at, follow, includes, state_at }
-import ./events { ActorId, Tick }
+import ./events { Actor, ActorId, Tick }
 import ./index { Index, Request }
 import ./timeline { State }
 
@@ -77,6 +77,25 @@ pub spec fn is_blamed_rightly(index: Index, thread: ActorId, links: [Link], piec
   }
 }
 
+pub spec fn nearest_lock(actors: [Actor], waiters: [ActorId]) -> ActorId? {
+  last = try waiters.last()
+  if actors.get(last)?.kind == :lock {
+    last
+  } else {
+    nearest_lock(actors, waiters[..waiters.size - 1])
+  }
+}
+
+pub spec fn has_nearest_lock(actors: [Actor], link: Link) -> Bool {
+  not link.chain.is_empty() and link.lock == nearest_lock(actors, link.chain[..link.chain.size - 1])
+}
+
+pub spec fn is_path_for(path: CriticalPath, index: Index, request: Request) -> Bool {
+  covers_exactly(path.pieces, request.begin, request.end)
+    and (every piece in path.pieces { is_blamed_rightly(index, request.thread, path.links, piece) })
+    and (every link in path.links { has_nearest_lock(index.actors, link) })
+}
+
 // An actor that takes the blame back to the tick `floor`, and the span that the walk has reached in
 // its timeline.
 data Frame { actor: ActorId, link: Size, floor: Tick, position: Int }
@@ -117,10 +136,7 @@ pub fn Walker.walk(edit self, index: Index, request: Request) -> CriticalPath {
   claim never panics
   claim terminates
   claim @suits(index)
-  claim covers_exactly(result.pieces, request.begin, request.end)
-  claim every piece in result.pieces {
-    is_blamed_rightly(index, request.thread, result.links, piece)
-  }
+  claim is_path_for(result, index, request)
 
   // Nobody is blamed for merely waiting: the chain is followed to its end.
   claim every piece in result.pieces { piece.state is not :waiting_for(_) }
@@ -160,6 +176,7 @@ pub fn Walker.walk(edit self, index: Index, request: Request) -> CriticalPath {
 
     invariant are_linked(links) and @is_on_stack.size == index.actors.size
     invariant every piece in pieces { is_blamed_rightly(index, request.thread, links, piece) }
+    invariant every link in links { has_nearest_lock(index.actors, link) }
     invariant is_reached(index, request.thread, links, frame, cursor)
     invariant every waiter in stack {
       request.begin <= waiter.floor and is_reached(index, request.thread, links, waiter, cursor)
@@ -221,10 +238,7 @@ pub fn path_for(index: Index, request: Request) -> CriticalPath {
 
   claim never panics
   claim terminates
-  claim covers_exactly(result.pieces, request.begin, request.end)
-  claim every piece in result.pieces {
-    is_blamed_rightly(index, request.thread, result.links, piece)
-  }
+  claim is_path_for(result, index, request)
 
   var walker = Walker.new(index)
   walker.walk(index, request)
