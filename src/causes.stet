@@ -6,7 +6,7 @@ import ./blame { Blame, blame_at }
 import ./critical_path {
   CriticalPath, Piece, covers_exactly, has_nearest_lock, is_path_for, nearest_lock,
 }
-import ./events { Actor, ActorId, Kind }
+import ./events { Actor, ActorId, Kind, max_actors }
 import ./index { Index, Request }
 import ./timeline { State }
 
@@ -77,6 +77,9 @@ pub type Groups { firsts: List<ActorId>, pub readonly actors: ProofOnly<List<Act
   }
 
 pub fn Groups.new(actors: [Actor]) -> Groups {
+  proved require actors.size <= max_actors
+
+  claim never panics
   claim result.actors == actors
 
   var seen = Map<(Kind, Text), ActorId>(), firsts = List<ActorId>()

@@ -7,6 +7,7 @@ pub type RequestId = Int where it >= 0
 
 // A position in the roster.
 pub type ActorId = u32
+pub const max_actors = 1 << 32
 
 pub type Kind = thread | lock | device
 pub data Actor { kind: Kind, name: Text }
@@ -59,6 +60,7 @@ pub table Fault   | message: Str {
 }
 
 pub type Roster { pub readonly actors: List<Actor> = [], ids: Map<Text, ActorId> = Map() }
+  claim @actors.size <= max_actors
 
 pub fn Roster.new() -> Roster { Roster {} }
 

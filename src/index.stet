@@ -2,7 +2,9 @@
 
 part proofs/index
 
-import ./events { Actor, ActorId, Event, RequestId, Tick, are_in_order, events_of, is_declared }
+import ./events {
+  Actor, ActorId, Event, RequestId, Tick, are_in_order, events_of, is_declared, max_actors,
+}
 import ./timeline { Builder, Timeline, agrees_with }
 import ./trace_file { Reader, Trace }
 
@@ -58,6 +60,7 @@ pub type Index {
   pub readonly losses: Losses,
   pub readonly events: ProofOnly<List<Event>>,  // All that were read from the trace.
 }
+  claim @actors.size <= max_actors
   claim are_in_order(@events) and every event in @events { is_declared(event, @actors.size) }
   claim @timelines.size == @actors.size and every id, line in @timelines {
     agrees_with(line.spans, Int.max_value(), @actors[id].kind, events_of(@events, id))

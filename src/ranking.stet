@@ -4,8 +4,10 @@
 // causes were ranked by their ticks, one freak delay could outweigh hundreds of slow requests. If
 // by how many requests they touched, a cause that takes a tick of each would come first.
 
+part proofs/ranking
+
 import parallel
-import ./causes { Cause, Groups }
+import ./causes { Cause, Groups, is_tally_for, ticks_due_to }
 import ./critical_path { Walker }
 import ./events { Tick }
 import ./index { Index, Request }
@@ -35,10 +37,65 @@ pub data Ranking {
   standings: List<Standing>,  // The most votes first.
 }
 
+pub spec fn at_least(requests: [Request], ticks: Int) -> [Request] {
+  requests.filter(request => request.end - request.begin >= ticks)
+}
+
+pub spec fn total_duration(requests: [Request]) -> Int {
+  requests.sum(request => request.end - request.begin)
+}
+
+// The parts of a request's vote that go to a cause.
+pub spec fn votes_for(cause: Cause, index: Index, request: Request) -> Int {
+  if request.begin == request.end { return 0 }
+  whole_vote * ticks_due_to(cause, index, request) / (request.end - request.begin)
+}
+
+// Whether each of a standing's figures is the one that these requests' events give.
+pub spec fn is_earned(standing: Standing, index: Index, slow: [Request]) -> Bool {
+  cause = standing.cause
+  standing.ticks == slow.sum(request => ticks_due_to(cause, index, request))
+    and standing.votes == slow.sum(request => votes_for(cause, index, request))
+    and standing.requests == slow.count(request => ticks_due_to(cause, index, request) > 0)
+    and standing.requests > 0
+    and (every request in slow { ticks_due_to(cause, index, request) <= standing.worst_ticks })
+    and slow.first_where(request => ticks_due_to(cause, index, request) == standing.worst_ticks)?.id
+      == standing.worst_request
+}
+
 pub fn rank(index: Index, slowness: Slowness) -> Ranking {
+  spec slow_ones = at_least(index.requests, result.threshold)
+  claim result.slow_requests == slow_ones.size
+
+  claim result.threshold >= 1 and match slowness {
+    :at_least(ticks) => result.threshold == max(ticks, 1)
+    // It takes in that share of the requests, unless only those of no ticks are left, and no more
+    // than it has to.
+    :slowest(percent) => (result.threshold == 1
+        or 100 * slow_ones.size >= percent * index.requests.size)
+      and (index.requests.is_empty()
+        or 100 * at_least(index.requests, result.threshold + 1).size
+          < percent * index.requests.size)
+  }
+
+  // Every tick of every slow request is counted once, for its own cause.
+  claim result.standings.sum(standing => standing.ticks) == total_duration(slow_ones)
+  claim every standing in result.standings { is_earned(standing, index, slow_ones) }
+  claim every cause: Cause {
+    result.standings.any(standing => standing.cause == cause)
+      or every request in slow_ones { ticks_due_to(cause, index, request) == 0 }
+  }
+
+  claim every j, lower in result.standings {
+    every higher in result.standings[..j] {
+      higher.cause != lower.cause and higher.votes >= lower.votes
+    }
+  }
+
   // A request that took no time has no causes, so it's never slow.
   threshold = max(threshold_for(index.requests, slowness), 1)
   slow = index.requests.filter(request => request.duration() >= threshold)
+  prove slow == at_least(index.requests, threshold)
 
   groups = Groups.new(index.actors)
   batches = parallel.filled_by(slow.size.ceil_div(requests_per_batch), batch => {
@@ -46,9 +103,25 @@ pub fn rank(index: Index, slowness: Slowness) -> Ranking {
   })
 
   var totals = Map<Cause, Standing>()
-  for batch in batches {
-    for _, standing in batch { add_standing(edit totals, standing) }
+  for done, batch in batches {
+    invariant are_totals(totals, index, slow[..min(done * requests_per_batch, slow.size)])
+
+    spec counted = slow[..done * requests_per_batch]
+    spec more = slow[done * requests_per_batch..min((done + 1) * requests_per_batch, slow.size)]
+    prove are_totals(batch, index, more)
+    add_batch(edit totals, batch)
+    prove every cause: Cause {
+      score_of(cause, index, counted + more)
+        == plus(score_of(cause, index, counted), score_of(cause, index, more))
+    } by {
+      scores_add_up(cause, index, counted, more)
+    }
+
+    prove counted + more == slow[..min((done + 1) * requests_per_batch, slow.size)]
   }
+
+  prove are_totals(totals, index, slow)
+  proof totals_are_earned(totals, index, slow)
 
   // The sort is stable, so causes that tie stay in order of first appearance.
   standings = totals.values().sorted_by(standing => -standing.votes)
@@ -56,43 +129,119 @@ pub fn rank(index: Index, slowness: Slowness) -> Ranking {
 }
 
 fn threshold_for(requests: [Request], slowness: Slowness) -> Tick {
+  claim never panics
+  claim match slowness {
+    :at_least(ticks) => result == ticks
+    :slowest(_) if requests.is_empty() => result == 0
+    :slowest(percent) => 100 * at_least(requests, result + 1).size
+      < percent * requests.size
+      <= 100 * at_least(requests, result).size
+  }
+
   match slowness {
     :at_least(ticks) => ticks
     :slowest(_) if requests.is_empty() => 0
     :slowest(percent) => {
       var durations = requests.map(request => request.duration())
       durations.sort_by_int(duration => duration)
-      durations[durations.size - (durations.size * percent).ceil_div(100)]
+      position = durations.size - (durations.size * percent).ceil_div(100)
+      proof sorted_position_counts(requests, durations, position)
+      durations[position]
     }
   }
 }
 
 fn count_votes(index: Index, groups: Groups, requests: [Request]) -> Map<Cause, Standing> {
+  proved require groups.actors == index.actors
   proved require every request in requests { index.requests.has(request) }
 
-  var walker = Walker.new(index), totals = Map<Cause, Standing>()
-  for request in requests {
-    invariant walker.suits(index)
+  claim terminates
+  claim are_totals(result, index, requests)
 
-    for cause, ticks in groups.tally(walker.walk(index, request)) {
-      votes = whole_vote.mul_div(ticks, request.duration(), :floor)
-        else panic("a cause takes no longer than its request")
-      add_standing(edit totals, Standing {
-        cause,
-        votes,
-        ticks,
-        requests: 1,
-        worst_ticks: ticks,
-        worst_request: request.id,
-      })
-    }
+  var walker = Walker.new(index), totals = Map<Cause, Standing>()
+  for done, request in requests {
+    invariant walker.suits(index) and are_totals(totals, index, requests[..done])
+
+    tally = groups.tally(walker.walk(index, request))
+    prove is_tally_for(tally, index, request)
+    add_request(edit totals, request, tally)
+    prove requests[..done + 1][..done] == requests[..done]
   }
 
   totals
 }
 
+fn add_request(edit totals: Map<Cause, Standing>, request: Request, tally: Map<Cause, Int>) {
+  proved require are_sound(totals)
+    and every _, ticks in tally { 0 < ticks <= request.end - request.begin }
+
+  claim are_sound(totals) and total_ticks(totals) == total_ticks(old totals) + tally.values().sum()
+  claim every cause: Cause {
+    score_in(totals, cause)
+      == plus(score_in(old totals, cause), score_for(request, tally.get(cause) else 0))
+  }
+
+  for cause, ticks in tally {
+    invariant are_sound(totals)
+      and total_ticks(totals) + _rest.entry_list().sum(entry => entry.value)
+        == total_ticks(old totals) + tally.values().sum()
+    invariant every other: Cause {
+      score_in(totals, other)
+        == if _rest.has(other) {
+          score_in(old totals, other)
+        } else {
+          plus(score_in(old totals, other), score_for(request, tally.get(other) else 0))
+        }
+    }
+
+    votes = whole_vote.mul_div(ticks, request.duration(), :floor)
+      else panic("a cause takes no longer than its request")
+    add_standing(edit totals, Standing {
+      cause,
+      votes,
+      ticks,
+      requests: 1,
+      worst_ticks: ticks,
+      worst_request: request.id,
+    })
+  }
+}
+
+fn add_batch(edit totals: Map<Cause, Standing>, batch: Map<Cause, Standing>) {
+  proved require are_sound(totals) and are_sound(batch)
+
+  claim are_sound(totals) and total_ticks(totals) == total_ticks(old totals) + total_ticks(batch)
+  claim every cause: Cause {
+    score_in(totals, cause) == plus(score_in(old totals, cause), score_in(batch, cause))
+  }
+
+  for _, standing in batch {
+    invariant are_sound(totals)
+      and total_ticks(totals) + _rest.entry_list().sum(entry => entry.value.ticks)
+        == total_ticks(old totals) + total_ticks(batch)
+    invariant every cause: Cause {
+      score_in(totals, cause)
+        == if _rest.has(cause) {
+          score_in(old totals, cause)
+        } else {
+          plus(score_in(old totals, cause), score_in(batch, cause))
+        }
+    }
+
+    add_standing(edit totals, standing)
+  }
+}
+
 // Requests have to be added in order of id.
 fn add_standing(edit totals: Map<Cause, Standing>, more: Standing) {
+  proved require are_sound(totals) and more.worst_ticks > 0
+
+  claim are_sound(totals) and total_ticks(totals) == total_ticks(old totals) + more.ticks
+  claim score_in(totals, more.cause) == plus(score_in(old totals, more.cause), as_score(more))
+  claim every cause: Cause {
+    cause == more.cause or score_in(totals, cause) == score_in(old totals, cause)
+  }
+
   edit total = totals.get(more.cause) else {
     totals[more.cause] = more
     return
