@@ -1,12 +1,16 @@
-// What must never happen to someone who reads a critical path. The walk is proved to follow the
-// rule in blame.stet, and these check that rule in turn, so they speak only of paths and of events.
+// What must never happen to someone who reads a critical path or a ranking. The code is proved to
+// follow its rules, such as the one in blame.stet, and these claims check those rules in turn.
 
 part proofs/promises
 
 import ./blame { blame_at, chain_uses_up_actors, count_outside, follow, state_at }
+import ./causes { Cause, ticks_due_to }
 import ./critical_path { path_for }
 import ./events { ActorId, Event, are_in_order, events_of }
 import ./index { Index, Request }
+import ./ranking {
+  Percent, Ranking, Slowness, Standing, at_least, is_earned, rank, votes_for, whole_vote,
+}
 import ./timeline { state_up_to }
 
 // Whether these are an actor's events on either side of a tick, with none missing between them.
@@ -96,4 +100,38 @@ pub proof fn losses_never_move_blame(whole: Index, lossy: Index, request: Reques
   } by {
     blame_survives(whole, lossy, [request.thread], max(piece.from, true_piece.from))
   }
+}
+
+// A cause that delayed just one slow request, for however long, comes below one that took a part of
+// many, if those parts make up more than a whole request: say 2% of each of 51.
+pub proof fn shared_cause_outranks_freak(
+  index: Index,
+  slowness: Slowness,
+  ranking: Ranking,
+  shared: Cause,
+  freak: Cause,
+  percent: Percent,
+) {
+  spec slow = at_least(index.requests, ranking.threshold)
+
+  require rank(index, slowness) returns _ and rank(index, slowness) == ranking
+  require slow.count(request => ticks_due_to(freak, index, request) > 0) <= 1
+  require percent * slow.count(request => takes_share(shared, percent, index, request)) > 100
+
+  claim every at, standing in ranking.standings {
+    if standing.cause == freak {
+      ranking.standings[..at].any(higher => higher.cause == shared)
+    }
+  }
+
+  votes_follow_shares(freak, percent, index, slow)
+  prove every standing in ranking.standings {
+    standing.cause != freak or standing.votes <= whole_vote
+  }
+
+  shares_earn_standing(shared, percent, index, slow, ranking.standings)
+}
+
+pub spec fn takes_share(cause: Cause, percent: Int, index: Index, request: Request) -> Bool {
+  100 * ticks_due_to(cause, index, request) >= percent * (request.end - request.begin) > 0
 }

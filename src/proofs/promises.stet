@@ -1,4 +1,4 @@
-// The promises, for one actor and then for one chain, at one tick.
+// The promises, for one actor and then for one chain, at one tick, and for one vote.
 
 part of promises
 
@@ -128,4 +128,42 @@ proof fn blame_survives(whole: Index, lossy: Index, start: [ActorId], tick: Int)
     chain_uses_up_actors(start, next, lossy.actors.size)
     blame_survives(whole, lossy, start + [next], tick)
   }
+}
+
+proof fn vote_follows_share(cause: Cause, percent: Percent, index: Index, request: Request) {
+  spec votes = votes_for(cause, index, request)
+  claim 0 <= votes <= if ticks_due_to(cause, index, request) > 0 { whole_vote } else { 0 }
+  claim if takes_share(cause, percent, index, request) { votes >= percent * (whole_vote / 100) }
+}
+
+proof fn votes_follow_shares(cause: Cause, percent: Percent, index: Index, slow: [Request]) {
+  spec votes = slow.sum(request => votes_for(cause, index, request))
+  claim votes <= whole_vote * slow.count(request => ticks_due_to(cause, index, request) > 0)
+  claim votes
+    >= (whole_vote / 100)
+      * (percent * slow.count(request => takes_share(cause, percent, index, request)))
+
+  if slow.last() is some(last) {
+    votes_follow_shares(cause, percent, index, slow[..slow.size - 1])
+    vote_follows_share(cause, percent, index, last)
+  }
+}
+
+proof fn shares_earn_standing(
+  cause: Cause,
+  percent: Percent,
+  index: Index,
+  slow: [Request],
+  standings: [Standing],
+) {
+  require percent * slow.count(request => takes_share(cause, percent, index, request)) > 100
+  require every standing in standings { is_earned(standing, index, slow) }
+  require standings.any(standing => standing.cause == cause)
+    or every request in slow { ticks_due_to(cause, index, request) == 0 }
+
+  claim standings.find_where(standing => standing.cause == cause) is some(at)
+    and standings[at].votes > whole_vote
+
+  votes_follow_shares(cause, percent, index, slow)
+  prove slow.count(request => ticks_due_to(cause, index, request) > 0) > 0
 }
