@@ -1,10 +1,16 @@
-import ./samples { index_of }
+import ./model { lock_ids, model_blame, random_events, random_roster, with_losses }
+import ./ranking
+import ./samples { Blame, index_of, index_of_events }
+
+fn explanation_of(built: Index, request: Request) -> Text {
+  var output = List<u8>()
+  explain(built, request, piece => output.extend(piece))
+  output.utf8_lossy()
+}
 
 fn explanation(text: Str) -> Text {
   built = index_of(text)
-  var output = List<u8>()
-  explain(built, built.requests[0], piece => output.extend(piece))
-  output.utf8_lossy()
+  explanation_of(built, built.requests[0])
 }
 
 expect percent(0, 7) == "0.0%" and percent(2, 3) == "66.7%" and percent(1, 2000) == "0.1%"
@@ -63,4 +69,117 @@ test "unknown time is shown where it fell, and the trace's losses are listed" {
 test "a request of no ticks has no tables" {
   expect explanation("thread a\n4 a begin 1\n4 a end 1\n4 stop")
     == "Request 1 took 0 ticks, from 4 to 4. Its own thread, a, ran for 0.\n"
+}
+
+// The lines of a table below its heading, each as its first two columns and the rest.
+fn rows_of(paragraph: Str) -> List<(Text, Text, Text)> {
+  paragraph.lines()[1..].map(line => {
+    words = line.words().list()
+    (Text(words[0]), Text(words[1]), words[2..].join(" "))
+  })
+}
+
+const printed_names: List<Text> = [
+  "thread/0", "thread/1", "thread/2", "thread/3", "lock lock/4", "lock lock/5", "disk",
+]
+
+fn model_doing(blame: Blame) -> Text {
+  match blame.state {
+    :running => "running"
+    :waiting_for_core => "waiting for a core"
+    :on_timer => "asleep on a timer"
+    :serving(owner) => "serving thread/{owner}"
+    :idle => if lock_ids.has(blame.chain[blame.chain.size - 1]) { "free" } else { "idle" }
+    :unknown => "unknown"
+    :waiting_for(_) => panic("the model follows every wait")
+  }
+}
+
+fn model_piece(blame: Blame) -> Text {
+  "{blame.chain.map(id => printed_names[id]).join(" > ")}: {model_doing(blame)}"
+}
+
+fn model_cause(blame: Blame) -> Text {
+  if blame.state is :unknown { return "unknown" }
+  last = blame.chain.size - 1
+  subject = if last == 0 { "own thread" } else { printed_names[blame.chain[last]].cut('/').0 }
+  lock = if blame.chain[..last].any(id => lock_ids.has(id)) { ", behind lock lock" } else { "" }
+  "{subject}: {model_doing(blame).cut('/').0}{lock}"
+}
+
+test "what's printed for each tick and each cause is what a plain model says" (seed: Int) {
+  all = with_losses(random_events(seed), seed, each(0, 10))
+  built = index_of_events(random_roster(), all)
+  for request in built.requests.filter(request => request.end > request.begin) {
+    duration = request.end - request.begin
+    blames = List.filled_by(duration, i => model_blame(all, request.thread, request.begin + i))
+    text = explanation_of(built, request)
+    paragraphs = text.split_text("\n\n").list()
+
+    own_ticks = blames.count(blame => blame.chain.size == 1 and blame.state is :running)
+    hedge = if blames.any(blame => blame.state is :unknown) { "at least " } else { "" }
+    expect paragraphs[0]
+      == "Request {request.id} took {duration.with_noun("tick", "ticks")}, "
+        + "from {request.begin} to {request.end}. "
+        + "Its own thread, thread/{request.thread}, ran for {hedge}{own_ticks}."
+
+    var printed = List<Text>()
+    for (after, ticks, piece) in rows_of(paragraphs[1]) {
+      expect after == "{printed.size}"
+      printed.grow_by(ticks.to_int() else panic("ticks are a number"), piece)
+    }
+
+    expect printed == blames.map(blame => model_piece(blame))
+
+    // The largest total comes first, and those that tie are in order of first appearance.
+    var totals = Map<Text, Int>()
+    for blame in blames { totals.increment(model_cause(blame)) }
+    expect rows_of(paragraphs[2])
+      == totals.entry_list()
+        .sorted_by(entry => -entry.value)
+        .map(entry => { (percent(entry.value, duration), "{entry.value}", entry.key) })
+  }
+}
+
+test "a ranking prints each cause's average share, and keeps ties in order of first appearance" {
+  built = index_of("""
+    thread t
+    device disk
+    0 t begin 50      # half on the disk, and half running
+    0 t sleep
+    2000 t wake disk
+    2000 t run 0
+    4000 t end 50
+    4000 t begin 60   # all on a timer
+    4000 t sleep
+    4010 t alarm
+    4010 t run 0
+    4010 t end 60
+    4010 t begin 70   # half running, and half on the disk
+    9010 t sleep
+    14010 t wake disk
+    14010 t run 0
+    14010 t end 70
+    14010 t begin 80  # a quarter waiting for a core, and the rest on a timer
+    14010 t preempt
+    14015 t run 0
+    14015 t sleep
+    14030 t alarm
+    14030 t run 0
+    14030 t end 80
+    14030 t begin 90  # too quick to count
+    14039 t end 90
+    14039 stop
+    """)
+
+  expect ranking_text(built, ranking.rank(built, :at_least(10))) == """
+    4 of 5 requests took at least 10 ticks.
+
+    share  requests  ticks  worst id  cause
+    43.8%         2     25        80  own thread: asleep on a timer
+    25.0%         2  7,000        70  disk: idle
+    25.0%         2  7,000        70  own thread: running
+     6.3%         1      5        80  own thread: waiting for a core
+
+    """
 }
