@@ -177,7 +177,7 @@ pub spec fn Reader.bytes_left(self) -> Int { @file.size - @page_start - @at }
 
 // Whether every page has been read or skipped.
 pub spec fn Reader.is_finished(self) -> Bool {
-  @page_start + @page.size == @file.size and (@at == @page.size or @page[@at] == padding)
+  @page_start + @page.size == @file.size and every byte in @page[@at..] { byte == padding }
 }
 
 pub fn Trace.reader(self) -> Reader {
@@ -197,7 +197,8 @@ pub inline fn Reader.next(edit self) -> Event? fails Invalid {
     }
   }
 
-  while @at == @page.size or @page[@at] == padding {
+  // A 0 that has more after it isn't padding, but a malformed event.
+  while @page[@at..].all(byte => byte == padding) {
     decreases @file.size - @page_start - @page.size
 
     if not @turn_page() { return none }

@@ -103,6 +103,13 @@ test "a recorder's mistake is refused, with its offset" {
   expect decode(with_page(concat([[3], largest, [0x7f, 0, 0], [3, 1, 0, 1]]))) fails :bad_event(42)
 }
 
+test "a tag of 0 can't hide the events that follow it" {
+  sleep = Event { tick: 0, actor: 0, serial: 0, change: :sleep }
+  expect decode(with_page([3, 0, 0, 0, 0, 0, 0])) == ([sleep], 0)
+  expect decode(with_page([3, 0, 0, 0, 0, 5, 0, 1, 10, 5, 0, 2])) fails :bad_event(34)
+  expect decode(with_page([0, 0, 0, 1])) fails :bad_event(30)
+}
+
 test "any page is either read or refused" (contents: List<u8>) {
   _ = decode(with_page(contents)) catch e {
     expect e is :bad_event(_) | :faulty_event(_, _)
