@@ -2,6 +2,7 @@
 import server/scenarios {
   CommandResult, check_all_or_nothing, read_file, read_file_bytes, run_command, write_file,
 }
+import ./events { Event, Roster }
 
 const tiny = "thread t\n0 t alarm\n5 t run 0\n9 t stop\n"
 
@@ -168,5 +169,30 @@ test "rank looks at the slowest 1% unless it's told otherwise" with scenarios {
 
     expect run_command("rank trace").stdout.starts_with("3 of 300 requests")
     expect run_command("rank trace --slowest 10").stdout.starts_with("30 of 300 requests")
+  })
+}
+
+test "a trace that ends between two pages says so, though no page is damaged" with scenarios {
+  with_tool(() => {
+    file = workload.record(workload.Plan { requests: 200, cores: 4, loss: 0, seed: 1 })
+    header_size = 20 + Int(file.le64(8) else panic("a trace has a header"))
+    write_file("trace", file[..header_size + 4096])
+    outcome = run_command(each("explain trace", "rank trace"))
+    expect outcome.exit_code == 0 and outcome.stderr == ""
+    expect outcome.stdout.contains("whose recording ends without a stop: 55.\n")
+  })
+}
+
+test "a recorder's mistake is refused, and no answer is printed" with scenarios {
+  with_tool(() => {
+    var roster = Roster.new()
+    roster.add(:thread, "t")
+    var writer = trace_file.Writer.new(roster)
+    writer.add(Event { tick: 0, actor: 0, serial: 0, change: :begin(1) })
+    writer.add(Event { tick: 5, actor: 0, serial: 1, change: :end(1) })
+    writer.add(Event { tick: 6, actor: 0, serial: 2, change: :wake(1) })
+    write_file("trace", writer.finish())
+    expect run_command(each("explain trace", "rank trace"))
+      == failure(1, "at byte 37: the event names a thread, lock or device that wasn't declared")
   })
 }

@@ -1,3 +1,4 @@
+import ./events { Event }
 import ./model { lock_ids, model_blame, random_events, random_roster, with_losses }
 import ./ranking
 import ./samples { Blame, index_of, index_of_events }
@@ -182,4 +183,24 @@ test "a ranking prints each cause's average share, and keeps ties in order of fi
      6.3%         1      5        80  own thread: waiting for a core
 
     """
+}
+
+test "a trace with the largest ticks and losses is still explained and ranked" (seed: Int) {
+  all = random_events(seed)
+  scale = Int.max_value() / all[all.size - 1].tick
+  stretched = all.map(event => {
+    lost = if event.serial < 20 { 0 } else { (1 << 56) - all.size }
+    Event { ..event, tick: event.tick * scale, serial: event.serial + lost }
+  })
+
+  built = index_of_events(random_roster(), stretched)
+  for request in built.requests {
+    expect explanation_of(built, request)
+      .starts_with("Request {request.id} took {(request.end - request.begin).with_commas()} tick")
+  }
+
+  slow = built.requests.count(request => request.end > request.begin)
+  text = ranking_text(built, ranking.rank(built, :slowest(100)))
+  expect text.starts_with("{slow} of {built.requests.size} request")
+  expect text.contains("Events known to be missing: ")
 }

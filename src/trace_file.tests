@@ -1,3 +1,5 @@
+import random
+
 // A thread "t" and a lock "l".
 fn small_roster() -> Roster {
   var roster = Roster.new()
@@ -115,4 +117,71 @@ test "any page is either read or refused" (contents: List<u8>) {
     expect e is :bad_event(_) | :faulty_event(_, _)
     return
   }
+}
+
+test "events of every size read back, wherever the pages end" (seed: Int) {
+  var rng = random.new(seed), all = List<Event>(), tick = 0, serial = 0
+  for _ in 0..600 {
+    tick += rng.below(1 << rng.below(53))
+    serial += 1 + rng.below(1 << rng.below(46))
+    id = Int.max_value() >> rng.below(63)
+    all.push(Event {
+      tick,
+      actor: 0,
+      serial,
+      change: if rng.chance(0.5) { :begin(id) } else { :sleep },
+    })
+  }
+
+  file = encode(all)
+  expect file.size > header_size + page_size
+  expect decode(file) == (all, 0)
+}
+
+// Each number is taken modulo the size of the file, or the number of its full pages.
+type Damage =
+  | flip(u16, u8)
+  | erase(u16, u16)
+  | insert(u16, u8)
+  | remove(u16)
+  | cut(u16)
+  | repeat_page(u8)
+
+fn damaged(take file: List<u8>, damage: Damage) -> List<u8> {
+  size = file.size
+  match damage {
+    :flip(at, bit) => file[at % size] ^= 1 << (bit % 8)
+    :erase(at, count) => for i in (at % size)..min(at % size + count, size) { file[i] = 0 }
+    :insert(at, byte) => file.insert(at % size, byte)
+    :remove(at) => _ = file.remove(at % size)
+    :cut(at) => file.truncate(at % size)
+    :repeat_page(number) => {
+      start = header_size + Int(number) % 2 * page_size
+      return file[..start + page_size] + file[start..]
+    }
+  }
+
+  file
+}
+
+// The claims on lost events rely on this: damage takes events away, and never makes one up.
+test "a damaged trace is refused, or loses whole events and says so" (damage: Damage) {
+  all = three_pages_of_events()
+  file = damaged(encode(all), damage)
+  (found, damaged_pages) = decode(file) catch e {
+    expect if damage is :repeat_page(_) {
+      e is :faulty_event(_, :time_reversed)
+    } else {
+      file.first_items(header_size) != encode([])
+    }
+
+    return
+  }
+
+  expect found.all(event => all.get(event.serial) == event)
+
+  // A cut between two pages damages neither. It shows later, as a recording that has no stop.
+  is_cut_cleanly = damage is :cut(_) and (file.size - header_size) % page_size == 0
+  expect (damaged_pages == 0) == (file == encode(all) or is_cut_cleanly)
+  expect (found == all) == (file == encode(all))
 }
