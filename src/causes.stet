@@ -84,7 +84,6 @@ pub fn Groups.new(actors: [Actor]) -> Groups {
 
   var seen = Map<(Kind, Text), ActorId>(), firsts = List<ActorId>()
   for id, actor in actors {
-    invariant firsts.size == id
     invariant every done: ActorId { done >= id or firsts[done] == first_of_group(actors, done) }
     invariant every done in actors[..id] { seen.has((done.kind, group_name(done))) }
     invariant every key, first in seen {

@@ -156,6 +156,7 @@ pub fn Walker.walk(edit self, index: Index, request: Request) -> CriticalPath {
 
   @is_on_stack[frame.actor] = true
   loop {
+    // While the cursor stands still, frames are first popped, and then pushed for new actors.
     decreases (
       cursor,
       if cursor <= frame.floor {
@@ -164,6 +165,8 @@ pub fn Walker.walk(edit self, index: Index, request: Request) -> CriticalPath {
         @is_on_stack.count(flag => not flag)
       },
     )
+
+    // The pieces cover the ticks from the cursor on.
     invariant request.begin <= frame.floor and request.begin <= cursor <= request.end
     invariant (if stack.is_empty() { frame.floor } else { stack[0].floor }) == request.begin
     invariant pieces.is_empty() == (cursor == request.end)
@@ -174,6 +177,7 @@ pub fn Walker.walk(edit self, index: Index, request: Request) -> CriticalPath {
     invariant every piece in pieces { cursor <= piece.from < piece.to <= request.end }
     invariant every i in 1..pieces.size { pieces[i].to == pieces[i - 1].from }
 
+    // They're blamed rightly, and so will be the ticks that each frame has left.
     invariant are_linked(links) and @is_on_stack.size == index.actors.size
     invariant every piece in pieces { is_blamed_rightly(index, request.thread, links, piece) }
     invariant every link in links { has_nearest_lock(index.actors, link) }
@@ -182,6 +186,7 @@ pub fn Walker.walk(edit self, index: Index, request: Request) -> CriticalPath {
       request.begin <= waiter.floor and is_reached(index, request.thread, links, waiter, cursor)
     }
 
+    // The stack is the frame's chain, which has no actor twice, and the flags mark its actors.
     invariant links[frame.link].chain == stack.map(waiter => waiter.actor) + [frame.actor]
     invariant every depth, waiter in stack {
       links[waiter.link].chain == links[frame.link].chain[..depth + 1]

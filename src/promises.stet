@@ -6,7 +6,7 @@ part proofs/promises
 import ./blame { blame_at, chain_uses_up_actors, count_outside, follow, state_at }
 import ./causes { Cause, ticks_due_to }
 import ./critical_path { path_for }
-import ./events { ActorId, Event, are_in_order, events_of }
+import ./events { ActorId, Event, events_of }
 import ./index { Index, Request }
 import ./ranking {
   Percent, Ranking, Slowness, Standing, at_least, is_earned, rank, votes_for, whole_vote,
@@ -125,10 +125,6 @@ pub proof fn shared_cause_outranks_freak(
   }
 
   votes_follow_shares(freak, percent, index, slow)
-  prove every standing in ranking.standings {
-    standing.cause != freak or standing.votes <= whole_vote
-  }
-
   shares_earn_standing(shared, percent, index, slow, ranking.standings)
 }
 

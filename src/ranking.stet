@@ -120,7 +120,6 @@ pub fn rank(index: Index, slowness: Slowness) -> Ranking {
     prove counted + more == slow[..min((done + 1) * requests_per_batch, slow.size)]
   }
 
-  prove are_totals(totals, index, slow)
   proof totals_are_earned(totals, index, slow)
 
   // The sort is stable, so causes that tie stay in order of first appearance.
@@ -182,9 +181,6 @@ fn add_request(edit totals: Map<Cause, Standing>, request: Request, tally: Map<C
   }
 
   for cause, ticks in tally {
-    invariant are_sound(totals)
-      and total_ticks(totals) + _rest.entry_list().sum(entry => entry.value)
-        == total_ticks(old totals) + tally.values().sum()
     invariant every other: Cause {
       score_in(totals, other)
         == if _rest.has(other) {
@@ -216,9 +212,6 @@ fn add_batch(edit totals: Map<Cause, Standing>, batch: Map<Cause, Standing>) {
   }
 
   for _, standing in batch {
-    invariant are_sound(totals)
-      and total_ticks(totals) + _rest.entry_list().sum(entry => entry.value.ticks)
-        == total_ticks(old totals) + total_ticks(batch)
     invariant every cause: Cause {
       score_in(totals, cause)
         == if _rest.has(cause) {

@@ -29,25 +29,6 @@ proof fn sorting_keeps_marks(marks: [Mark], unsorted: [Mark], id: Int) {
   claim are_alike(marks_for(marks, id), marks_for(unsorted, id))
 
   permutation_filter(marks, unsorted, mark => mark.id == id)
-  if marks_for(marks, id) is [first, last] {
-    filtering_keeps_order(marks, id, first, last)
-    prove appears_before(marks_for(marks, id), first, last)
-    prove every j in 0..marks.size {
-      every i in 0..j {
-        if marks[i] == first and marks[j] == last { appears_before(unsorted, first, last) }
-      }
-    } by {
-      tied_items_kept_order(marks, unsorted, i, j, (a, b) => a.id < b.id)
-    }
-
-    filtering_keeps_order(unsorted, id, first, last)
-  }
-}
-
-proof fn filtering_keeps_order(marks: [Mark], id: Int, first: Mark, last: Mark) {
-  require first.id == id and last.id == id
-
-  claim appears_before(marks_for(marks, id), first, last) == appears_before(marks, first, last)
 }
 
 proof fn groups_are_by_id(marks: [Mark]) {
@@ -67,11 +48,9 @@ proof fn groups_are_by_id(marks: [Mark]) {
   if groups.first() is some(run) {
     rest = marks[run.size..]
     prove marks == run + rest and groups == [run] + rest.chunks_by(mark => mark.id)
-    prove every mark in run { mark.id == run[0].id }
     prove every mark in rest { mark.id > run[0].id }
     groups_are_by_id(rest)
     prove marks_for(marks, run[0].id) == run by {
-      filter_join(run, rest, mark => mark.id == run[0].id)
       filter_all(run, mark => mark.id == run[0].id)
       filter_none(rest, mark => mark.id == run[0].id)
     }
@@ -79,7 +58,6 @@ proof fn groups_are_by_id(marks: [Mark]) {
     prove every id: Int {
       if id != run[0].id { marks_for(marks, id) == marks_for(rest, id) }
     } by {
-      filter_join(run, rest, mark => mark.id == id)
       filter_none(run, mark => mark.id == id)
     }
   }

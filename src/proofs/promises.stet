@@ -12,6 +12,7 @@ spec fn previous_event(events: [Event], tick: Int) -> Event? {
   events.get(at - 1)
 }
 
+// A state is only known between two events that have none missing between them.
 proof fn known_state_is_surrounded(index: Index, actor: ActorId, tick: Int) {
   require state_at(index, actor, tick) is not :unknown
 
@@ -25,12 +26,7 @@ proof fn known_state_is_surrounded(index: Index, actor: ActorId, tick: Int) {
   claim if state_at(index, actor, tick) is :waiting_for(other) { awaits(index, actor, other, tick) }
 }
 
-proof fn own_events_are_in_order(events: [Event], actor: Int) {
-  require are_in_order(events)
-
-  claim are_in_order(events_of(events, actor))
-}
-
+// Two such events settle the state, whatever other events the index has.
 proof fn surrounded_state_is_known(
   index: Index,
   actor: ActorId,
@@ -41,14 +37,6 @@ proof fn surrounded_state_is_known(
   require actor < index.actors.size and surround(index, actor, tick, previous, next)
 
   claim state_at(index, actor, tick) == state_up_to(index.actors[actor].kind, previous, next)
-
-  own = events_of(index.events, actor)
-  own_events_are_in_order(index.events, actor)
-  prove every event in own { event.actor == actor }
-  prove own.has(next)
-  prove if previous is some(last) { own.has(last) }
-  prove next_event(own, tick) == next
-  prove previous_event(own, tick) == previous
 }
 
 spec fn has_fewer_events(lossy: Index, whole: Index) -> Bool {
@@ -62,6 +50,7 @@ proof fn state_survives(whole: Index, lossy: Index, actor: ActorId, tick: Int) {
     or state_at(lossy, actor, tick) == state_at(whole, actor, tick)
 
   if state_at(lossy, actor, tick) is not :unknown {
+    // The two events that settle it in the lossy index are in the whole one too.
     known_state_is_surrounded(lossy, actor, tick)
     own = events_of(lossy.events, actor)
     if next_event(own, tick) is some(next) {
@@ -101,6 +90,8 @@ proof fn blame_follows_waits(index: Index, thread: ActorId, tick: Int) {
   claim follows_waits(index, thread, tick)
 
   following_adds_waits(index, [thread], tick)
+
+  // Every actor on the chain but the last is known to be waiting.
   prove every actor: ActorId {
     if state_at(index, actor, tick) is not :unknown {
       not is_hidden(index, actor, tick)
@@ -165,5 +156,4 @@ proof fn shares_earn_standing(
     and standings[at].votes > whole_vote
 
   votes_follow_shares(cause, percent, index, slow)
-  prove slow.count(request => ticks_due_to(cause, index, request) > 0) > 0
 }

@@ -64,7 +64,6 @@ proof fn scores_add_up(cause: Cause, index: Index, earlier: [Request], later: [R
 
   if not later.is_empty() {
     scores_add_up(cause, index, earlier, later[..later.size - 1])
-    prove (earlier + later)[..earlier.size + later.size - 1] == earlier + later[..later.size - 1]
   }
 }
 
@@ -88,7 +87,6 @@ proof fn totals_are_earned(totals: Map<Cause, Standing>, index: Index, slow: [Re
 
   claim every cause, standing in totals { is_earned(standing, index, slow) } by {
     score_is_earned(cause, index, slow)
-    prove as_score(standing) == score_of(cause, index, slow)
   }
 
   claim every cause: Cause {
