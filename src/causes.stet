@@ -4,7 +4,8 @@ part proofs/causes
 
 import ./blame { Blame, blame_at }
 import ./critical_path {
-  CriticalPath, Piece, covers_exactly, has_nearest_lock, is_path_for, nearest_lock,
+  CriticalPath, Piece, covers_exactly, has_nearest_lock, is_path_for, names_only_declared,
+  nearest_lock,
 }
 import ./events { Actor, ActorId, Kind, max_actors }
 import ./index { Index, Request }
@@ -113,6 +114,12 @@ pub fn Groups.cause_of(self, path: CriticalPath, piece: Piece) -> Cause {
 
 // Returns the ticks that each cause took, in order of its first appearance.
 pub fn Groups.tally(self, path: CriticalPath) -> Map<Cause, Int> {
+  proved require names_only_declared(path.links, path.pieces, @actors.size)
+  proved require path.pieces.is_empty()
+    or covers_exactly(path.pieces, path.pieces[0].from, path.pieces[path.pieces.size - 1].to)
+
+  claim never panics
+
   // Each piece's ticks are counted once.
   claim result.values().sum() == path.pieces.sum(piece => piece.to - piece.from)
   claim every index: Index {
@@ -128,6 +135,7 @@ pub fn Groups.tally(self, path: CriticalPath) -> Map<Cause, Int> {
   var totals = Map<Cause, Int>()
   for done, piece in path.pieces {
     invariant if has_nearest_locks(@actors, path) { are_totals(totals, @actors, path, done) }
+    invariant every _, ticks in totals { done > 0 and 0 <= ticks <= path.pieces[done - 1].to }
 
     totals.get_or_insert(@cause_of(path, piece), 0) += piece.ticks()
   }

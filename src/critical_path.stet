@@ -90,10 +90,21 @@ pub spec fn has_nearest_lock(actors: [Actor], link: Link) -> Bool {
   not link.chain.is_empty() and link.lock == nearest_lock(actors, link.chain[..link.chain.size - 1])
 }
 
+// Whether all that the links and the pieces name is in a roster of this size.
+pub spec fn names_only_declared(links: [Link], pieces: [Piece], actor_count: Int) -> Bool {
+  (every link in links {
+    link.actor < actor_count and (link.lock else link.actor) < actor_count
+  })
+    and every piece in pieces {
+      if piece.state is :serving(owner) { owner < actor_count }
+    }
+}
+
 pub spec fn is_path_for(path: CriticalPath, index: Index, request: Request) -> Bool {
   covers_exactly(path.pieces, request.begin, request.end)
     and (every piece in path.pieces { is_blamed_rightly(index, request.thread, path.links, piece) })
     and (every link in path.links { has_nearest_lock(index.actors, link) })
+    and names_only_declared(path.links, path.pieces, index.actors.size)
 }
 
 // An actor that takes the blame back to the tick `floor`, and the span that the walk has reached in
@@ -181,6 +192,7 @@ pub fn Walker.walk(edit self, index: Index, request: Request) -> CriticalPath {
     invariant are_linked(links) and @is_on_stack.size == index.actors.size
     invariant every piece in pieces { is_blamed_rightly(index, request.thread, links, piece) }
     invariant every link in links { has_nearest_lock(index.actors, link) }
+    invariant names_only_declared(links, pieces, index.actors.size)
     invariant is_reached(index, request.thread, links, frame, cursor)
     invariant every waiter in stack {
       request.begin <= waiter.floor and is_reached(index, request.thread, links, waiter, cursor)

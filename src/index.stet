@@ -11,7 +11,11 @@ import ./trace_file { Reader, Trace }
 // A request lasts from the tick `begin` up to, but not including, the tick `end`.
 pub data Request { id: RequestId, thread: ActorId, begin: Tick, end: Tick } where begin <= end
 
-pub fn Request.duration(self) -> Tick { @end - @begin }
+pub fn Request.duration(self) -> Tick {
+  claim @begin + result == @end
+
+  @end - @begin
+}
 
 // The events that begin or end the request with this id.
 pub spec fn events_for(events: [Event], id: Int) -> [Event] {

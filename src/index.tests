@@ -41,6 +41,12 @@ test "a request's duration is never guessed" {
     == [(1, :no_begin), (2, :no_end), (3, :mismatched), (4, :mismatched), (5, :mismatched)]
 }
 
+// This is the first open question in NOTES.md.
+test "two uses of an id look like one request, if the end and the begin between them are lost" {
+  built = index_of("thread a\n1 a begin 5\n9 a lost 2\n9 a end 5")
+  expect built.requests == [Request { id: 5, thread: 0, begin: 1, end: 9 }]
+}
+
 test "losses are counted" {
   built = index_of("""
     thread a

@@ -7,7 +7,7 @@ import ./blame { blame_at, chain_uses_up_actors, count_outside, follow, state_at
 import ./causes { Cause, ticks_due_to }
 import ./critical_path { path_for }
 import ./events { ActorId, Event, events_of }
-import ./index { Index, Request }
+import ./index { Index, Request, events_for }
 import ./ranking {
   Percent, Ranking, Slowness, Standing, at_least, is_earned, rank, votes_for, whole_vote,
 }
@@ -99,6 +99,18 @@ pub proof fn losses_never_move_blame(whole: Index, lossy: Index, request: Reques
     }
   } by {
     blame_survives(whole, lossy, [request.thread], max(piece.from, true_piece.from))
+  }
+}
+
+// Nor do lost events change a request's ticks or its thread, if the whole trace explains it too.
+pub proof fn losses_never_move_request(whole: Index, lossy: Index, truth: Request, found: Request) {
+  require whole.requests.has(truth) and lossy.requests.has(found) and found.id == truth.id
+  require every event in lossy.events { whole.events.has(event) }
+
+  claim found == truth
+
+  prove every event in events_for(lossy.events, found.id) {
+    events_for(whole.events, found.id).has(event)
   }
 }
 

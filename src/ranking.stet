@@ -154,6 +154,7 @@ fn count_votes(index: Index, groups: Groups, requests: [Request]) -> Map<Cause, 
   proved require groups.actors == index.actors
   proved require every request in requests { index.requests.has(request) }
 
+  claim never panics except [add_standing]  // Its votes would overflow at 9 billion requests.
   claim terminates
   claim are_totals(result, index, requests)
 
