@@ -1,6 +1,7 @@
 # Notes
 
 ## Open questions
+- May a recorder use a request's id again? Taken as no, so such an id is left out. But if the end of one use and the begin of the next are both lost, what's left looks like one long request, and is explained as one.
 - SPEC.md gives no trace format, and no machine to record. So the program defines both: README.md has the format, and `simulate` runs the machine.
 - Is the thread that occupied a core to blame for another's wait for it? Taken as no. The path follows only lock holders, worker threads and devices, so it stops at "waiting for a core".
 - Can a request move from one thread to another? Taken as no, since SPEC.md speaks of "its own thread". Work that it hands to other threads is found through their wakeups.
@@ -20,7 +21,8 @@
 - Before its event number 0, a thread counts as asleep, a lock as free and a device as idle.
 - Time is also unknown between two events that can't follow each other, such as a sleep and then a run, and where waits form a circle. A lock that's granted to a thread before that thread is woken makes such a circle.
 - A wakeup is believed, even if the waker's own events don't show it running then.
-- A damaged page is skipped, and its events count as missing. A damaged header is refused, and so is an intact page with an event that's malformed, out of order or names the wrong kind of thing.
+- A damaged page is skipped, and its events count as missing. A damaged header is refused, and so is an intact page with an event that's malformed, out of order or names the wrong kind of thing, or with anything but zeros after its last event.
+- A trace that's cut off exactly between two pages has no damaged page. It's reported as a recording without a stop.
 - Missing events alone don't change the exit code. The output ends by counting them.
 - The slowest share of requests is rounded up, and takes in all that tie with its fastest. A request of no ticks is never slow.
 - Of equally slow requests, `explain` picks the lowest id. Causes that tie are listed in order of first appearance.

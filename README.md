@@ -78,18 +78,30 @@ A trace declares its threads, locks and devices, and then lists their events in 
 
 In the binary form, each thread, lock and device numbers its own events, so a lost event leaves a gap, and the time around it is labeled unknown. So is the time after a last event. An event takes about 7 bytes, in pages of 4 KB that each have a checksum. The layout is at the top of [src/trace_file.stet](src/trace_file.stet).
 
-The whole index is kept in memory. On four cores, ranking a 443 MB trace with 59 million events and 5 million requests takes about 4 seconds and 1.5 GB.
+The whole index is kept in memory. On four cores, ranking a 443 MB trace with 59 million events and 5 million requests takes about 4 seconds and 1.5 GB. A path can be far larger than its trace, if a request keeps switching between waits that are thousands of threads deep: a contrived 150 KB trace takes 300 MB, and doubling it takes four times that.
 
 ## What's proved, and what's tested
-Proved, for every input:
-- A critical path's pieces cover the request's duration exactly, with no gap or overlap. Pairing a request's begin and end, and printing the pieces, are only tested.
-- A request's totals by cause add up to its pieces. A piece is counted as unknown exactly when it's labeled unknown.
-- When an event shows that earlier ones of its thread, lock or device are missing, the index records the time since the last one seen as unknown. That the label reaches the path is only tested.
-- Decoding a binary trace can't panic, whatever its bytes, short of running out of memory.
+The proofs start at the events that are decoded from a trace, and stop at the path, the totals and the ranking, before those are put into words. They take the events at their word: a wakeup names what the thread was waiting for, and a lost event leaves a gap in the numbers.
+
+Proved, for every trace:
+- **Requests.** A request's begin, end and thread are those of its own two events. Every id that begins once and then ends once, on one thread, is a request, and no other is.
+- **Coverage.** A critical path's pieces cover the request's duration exactly, with no gap or overlap.
+- **Blame.** Every tick of a piece has the chain and the state that the events give it, by the short rule in [src/blame.stet](src/blame.stet).
+- **No bystanders.** A chain begins with the request's own thread. At each tick, each later member either ended the sleep that the one before it was in, or held the lock that comes before it.
+- **Unknown time.** If missing events hide a tick of any thread, lock or device on the chain, that tick is labeled unknown.
+- **Losses.** If a request is explained both with and without some events, it has the same begin and end, and each of its ticks keeps its blame or becomes unknown. A reused id can escape this, as NOTES.md says.
+- **Totals.** A request's total for each cause is the number of its ticks that have that cause, and the totals add up to its duration.
+- **Ranking.** The slow requests are those that the option asks for, and each of their ticks is counted once, for its own cause. Every cause that delayed one is listed once, in order of its votes, with the right votes, ticks, number of requests and worst id. A request's vote is split into a billion parts, rounded down.
+- **Freak delays.** A cause that delayed just one slow request comes below one that took at least P% of each of N, if N × P is over 100.
+- **No crash or hang.** Whatever a file's bytes, decoding it, indexing it and finding a path can't panic, and come to an end. Adding up a path can't panic either. That's short of running out of memory, and says nothing of how long it takes.
+
+The claims that check the rules themselves, on bystanders, unknown time, losses and freak delays, are in [src/promises.stet](src/promises.stet).
 
 Only tested:
-- Who gets the blame. Each tick is compared with a plain model on random traces, and with what really held the request up inside the simulated machine.
-- That losing events only turns blame into unknown, and never moves it to another cause.
-- The ranking, the text form, reading back what was written, the reports of damage, and that every command finishes.
+- That the rule for blame matches what really happened. Each tick is compared with what held the request up inside the simulated machine.
+- That decoding gives back the events that were written. Damage is tested to be refused or reported, and never to make up an event.
+- All that's printed: each piece and total is compared with a plain model on random traces, and the ranking's table with worked examples.
+- The order of causes that tie, the counts of what's missing, and why a request was left out.
+- The command line and its exit codes, the text form, `simulate`, and that every command finishes.
 
-After decoding, indexes and arithmetic that aren't proved safe are checked at run time.
+Checked at run time: the indexes and arithmetic in printing, `pack`, `dump` and `simulate`, and in gathering the ranking's votes, which would overflow at 9 billion slow requests.
