@@ -52,7 +52,7 @@ proof fn groups_are_by_id(marks: [Mark]) {
     groups_are_by_id(rest)
     prove marks_for(marks, run[0].id) == run by {
       filter_all(run, mark => mark.id == run[0].id)
-      filter_none(rest, mark => mark.id == run[0].id)
+      filter_none(rest, mark => mark.id == run[0].id)  // The later marks all have higher ids.
     }
 
     prove every id: Int {

@@ -100,7 +100,7 @@ proof fn blame_follows_waits(index: Index, thread: ActorId, tick: Int) {
         }
     }
   } by {
-    known_state_is_surrounded(index, actor, tick)
+    known_state_is_surrounded(index, actor, tick)  // This gives the two events that show it.
   }
 }
 
