@@ -109,6 +109,22 @@ test "a gap in the waker's events is unknown, and the rest is still explained" {
     ]
 }
 
+test "a lock or a device that's released with no grant on record wasn't free until then" {
+  expect path_of("""
+    thread a
+    {each("lock", "device")} r
+    {each("# The recording began after the grant.", "0 r grant a\n0 r release")}
+    0 a begin 1
+    0 a sleep
+    50 r release
+    50 a wake r
+    50 a run 0
+    50 a end 1
+    99 stop
+    """)
+    == ["0-50 a>r unknown"]
+}
+
 test "waits that form a circle are unknown" {
   expect path_of("""
     thread a
