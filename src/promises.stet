@@ -6,12 +6,12 @@ part proofs/promises
 import ./blame { blame_at, chain_uses_up_actors, count_outside, follow, state_at }
 import ./causes { Cause, ticks_due_to }
 import ./critical_path { path_for }
-import ./events { ActorId, Event, events_of }
+import ./events { ActorId, Change, Event, events_of }
 import ./index { Index, Request, events_for }
 import ./ranking {
   Percent, Ranking, Slowness, Standing, at_least, is_earned, rank, votes_for, whole_vote,
 }
-import ./timeline { state_up_to }
+import ./timeline { State, state_up_to }
 
 // Whether these are an actor's events on either side of a tick, with none missing between them.
 pub spec fn surround(
@@ -79,6 +79,37 @@ pub proof fn hidden_time_is_unknown(index: Index, request: Request) {
     }
   } by {
     blame_follows_waits(index, request.thread, tick)
+  }
+}
+
+// Whether an actor can have been in this state just before this happened to it.
+pub spec fn can_precede(state: State, change: Change) -> Bool {
+  match change {
+    :run(_) => state is :waiting_for_core
+    :preempt | :sleep | :begin(_) | :end(_) => state is :running
+    :wake(waker) => state == :waiting_for(waker)
+    :alarm => state is :on_timer
+    :grant(_) => state is :idle | :waiting_for(_) | :serving(_)
+    :release => state is :waiting_for(_) | :serving(_)
+    :stop => true
+  }
+}
+
+// A piece never says that an actor was doing something that its next event rules out. That could
+// only be a guess at what a recorder missed without counting it.
+pub proof fn next_event_bears_out_blame(index: Index, request: Request) {
+  require index.requests.has(request)
+
+  spec path = path_for(index, request)
+  claim every piece in path.pieces {
+    every tick in piece.from..piece.to {
+      piece.state is :unknown
+        or (path.chain(piece).last() is some(actor)
+          and next_event(events_of(index.events, actor), tick) is some(next)
+          and can_precede(piece.state, next.change))
+    }
+  } by {
+    blame_is_borne_out(index, request.thread, tick)
   }
 }
 

@@ -104,6 +104,19 @@ proof fn blame_follows_waits(index: Index, thread: ActorId, tick: Int) {
   }
 }
 
+proof fn blame_is_borne_out(index: Index, thread: ActorId, tick: Int) {
+  spec found = blame_at(index, thread, tick)
+  claim found.state is :unknown
+    or (found.chain.last() is some(actor)
+      and next_event(events_of(index.events, actor), tick) is some(next)
+      and can_precede(found.state, next.change))
+
+  following_adds_waits(index, [thread], tick)
+  if found.state is not :unknown and found.chain.last() is some(actor) {
+    known_state_is_surrounded(index, actor, tick)
+  }
+}
+
 proof fn blame_survives(whole: Index, lossy: Index, start: [ActorId], tick: Int) {
   require has_fewer_events(lossy, whole) and not start.is_empty()
   decreases count_outside(start, lossy.actors.size)
