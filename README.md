@@ -88,7 +88,7 @@ Proved, for every trace:
 - **Coverage.** A critical path's pieces cover the request's duration exactly, with no gap or overlap.
 - **Blame.** Every tick of a piece has the chain and the state that the events give it, by the short rule in [src/blame.stet](src/blame.stet).
 - **No bystanders.** A chain begins with the request's own thread. At each tick, each later member either ended the sleep that the one before it was in, or held the lock that comes before it.
-- **Unknown time.** If missing events hide a tick of any thread, lock or device on the chain, that tick is labeled unknown.
+- **Unknown time.** If missing events hide a tick of any thread, lock or device on the chain, that tick is labeled unknown. Nor does a piece ever end its chain in a state that the next event rules out, as a release rules out a free lock.
 - **Losses.** If a request is explained both with and without some events, it has the same begin and end, and each of its ticks keeps its blame or becomes unknown. A reused id can escape this, as NOTES.md says.
 - **Totals.** A request's total for each cause is the number of its ticks that have that cause, and the totals add up to its duration.
 - **Ranking.** The slow requests are those that the option asks for, and each of their ticks is counted once, for its own cause. Every cause that delayed one is listed once, in order of its votes, with the right votes, ticks, number of requests and worst id. A request's vote is split into a billion parts, rounded down.

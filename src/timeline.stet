@@ -30,9 +30,9 @@ pub spec fn state_up_to(kind: Kind, previous: Event?, next: Event) -> State {
     (:preempt | :wake(_) | :alarm, :run(_) | :stop) => :waiting_for_core
     (:sleep, :wake(waker)) => :waiting_for(waker)
     (:sleep, :alarm) => :on_timer
-    (:grant(holder), _) if kind == :lock => :waiting_for(holder)
-    (:grant(owner), _) if kind == :device => :serving(owner)
-    (:release, _) => :idle
+    (:grant(holder), :grant(_) | :release | :stop) if kind == :lock => :waiting_for(holder)
+    (:grant(owner), :grant(_) | :release | :stop) if kind == :device => :serving(owner)
+    (:release, :grant(_) | :stop) => :idle
     else => :unknown
   }
 }
@@ -172,11 +172,11 @@ table phase_after(change: Change) -> Phase {
 // first, then the recorder missed something without counting it.
 table state_between(kind: Kind, phase: Phase, next: Change) -> State {
   _       | :running      | :preempt or :sleep or :begin(_) or :end(_) or :stop => :running
-  _       | :runnable     | :run(_) or :stop => :waiting_for_core
-  _       | :asleep       | :wake(waker)     => :waiting_for(waker)
-  _       | :asleep       | :alarm           => :on_timer
-  :lock   | :owned(owner) | _                => :waiting_for(owner)
-  :device | :owned(owner) | _                => :serving(owner)
-  _       | :unowned      | _                => :idle
-  _       | _             | _                => :unknown
+  _       | :runnable     | :run(_) or :stop               => :waiting_for_core
+  _       | :asleep       | :wake(waker)                   => :waiting_for(waker)
+  _       | :asleep       | :alarm                         => :on_timer
+  :lock   | :owned(owner) | :grant(_) or :release or :stop => :waiting_for(owner)
+  :device | :owned(owner) | :grant(_) or :release or :stop => :serving(owner)
+  _       | :unowned      | :grant(_) or :stop             => :idle
+  _       | _             | _                              => :unknown
 }
