@@ -61,3 +61,16 @@ test "a mistake is reported with its line" {
   expect mistake_in("7 l sleep") == Fault.wrong_kind.message
   expect mistake_in("4 t run 0") == Fault.time_reversed.message
 }
+
+test "a loss is in order of time, and comes before the stop, as an event does" {
+  expect mistake_in("4 t lost 2") == Fault.time_reversed.message
+  expect pack("thread t\n9 t lost 2\n5 t alarm") fails BadLine {
+    number: 3,
+    message: "the event is earlier than the one before it",
+  }
+
+  expect pack("thread t\n5 t stop\n9 t lost 2") fails BadLine {
+    number: 3,
+    message: "the event comes after a stop",
+  }
+}
