@@ -74,3 +74,40 @@ test "a loss is in order of time, and comes before the stop, as an event does" {
     message: "the event comes after a stop",
   }
 }
+
+// A line of a trace that declares the threads a and b. `stop_all` names neither.
+type Action = alarm | lost | stop | stop_all
+data Line { tick: Int, is_for_a: Bool, action: Action }
+
+fn Line.text(self) -> Text {
+  name = if @is_for_a { "a" } else { "b" }
+  match @action {
+    :alarm => "{@tick} {name} alarm"
+    :lost => "{@tick} {name} lost 1"
+    :stop => "{@tick} {name} stop"
+    :stop_all => "{@tick} stop"
+  }
+}
+
+fn Line.can_follow(self, earlier: Line) -> Bool {
+  is_same_thread = @is_for_a == earlier.is_for_a or @action is :stop_all
+  earlier.tick <= @tick
+    and earlier.action is not :stop_all
+    and not (earlier.action is :stop and is_same_thread)
+}
+
+test "the first line of any kind that goes back in time or follows a stop is refused" {
+  lines = List.filled_by(3, _ => Line {
+    tick: each(0, 1),
+    is_for_a: each(true, false),
+    action: each(Action.all),
+  })
+
+  wrong = [0, 1, 2].find_where(at => lines[..at].any(earlier => not lines[at].can_follow(earlier)))
+  var refused: Int? = none
+  _ = pack("thread a\nthread b\n" + lines.map(line => line.text()).join("\n")) catch e {
+    refused = e.number - 3
+  }
+
+  expect refused == wrong
+}
