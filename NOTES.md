@@ -27,4 +27,6 @@
 - The slowest share of requests is rounded up, and takes in all that tie with its fastest. A request of no ticks is never slow.
 - Of equally slow requests, `explain` picks the lowest id. Causes that tie are listed in order of first appearance.
 - A cause is the end of a chain, with the nearest lock on the way to it. All unknown time is one cause.
+- In text, a `lost` line has to be in order of time and before its actor's stop, like an event. So does each stop of a `TICK stop`, which is refused if any actor has stopped already.
+- A `lost` that no event of its actor follows leaves no gap, so it isn't counted. It's reported as a recording without a stop.
 - `pack` refuses to overwrite its input.

@@ -134,6 +134,8 @@ pub fn Checker.admit(edit self, event: Event) {
   @admitted = proof_only(@admitted + [event])
 }
 
+pub fn Checker.has_stopped(self, id: ActorId) -> Bool { @progress.get(id)?.is_stopped == true }
+
 fn Checker.kind_of(self, id: ActorId) -> Kind {
   progress = @progress.get(id) else fail Fault.undeclared
   progress.kind

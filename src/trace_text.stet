@@ -24,8 +24,9 @@ table Mistake      | message: Str {
   too_many_events  | "the serial numbers are too large"
 }
 
-// Turns the lines that follow the declarations into a binary trace.
-type Packer { writer: Writer, checker: Checker, next_serials: List<Int> }
+// Turns the lines that follow the declarations into a binary trace. `now` is the tick of the latest
+// line, which the checker doesn't see if it's a `lost`.
+type Packer { writer: Writer, checker: Checker, next_serials: List<Int>, now: Tick = 0 }
 
 fn Packer.new(roster: Roster) -> Packer {
   Packer {
@@ -72,10 +73,15 @@ fn add_line(words: [[u8]], edit roster: Roster, edit packer: Packer?) {
 fn Packer.add_line(edit self, words: [[u8]], roster: Roster) {
   if words.size < 2 or not words[0][0].is_digit() { fail Mistake.bad_shape }
   tick = parse_number(words[0])
+  if tick < @now { fail Fault.time_reversed }
+  @now = tick
+
   match words[1..] {
     ["stop"] => for actor in 0..roster.actors.size { @add(tick, ActorId(actor), :stop) }
     [name, "lost", count] => {
-      edit serial = @next_serials[find_actor(name, roster)]
+      actor = find_actor(name, roster)
+      if @checker.has_stopped(actor) { fail Fault.after_stop }
+      edit serial = @next_serials[actor]
       serial = serial.checked_add(parse_number(count)) else fail Mistake.too_many_events
     }
     else => @add(tick, find_actor(words[1], roster), parse_change(words[2..], roster))
