@@ -17,3 +17,10 @@ test "$code" = 3
 grep -qx 'blocked: skipped 1 damaged page' err
 grep -q 'ends without a stop: 55\.$' out
 grep -q ' unknown$' out
+
+# pack doesn't overwrite its input when that comes through standard input.
+cp tiny.txt only-copy.txt
+code=0
+"$PROGRAM" pack - -o only-copy.txt < only-copy.txt || code=$?
+cmp tiny.txt only-copy.txt
+test "$code" = 2
