@@ -18,9 +18,22 @@ grep -qx 'blocked: skipped 1 damaged page' err
 grep -q 'ends without a stop: 55\.$' out
 grep -q ' unknown$' out
 
-# pack doesn't overwrite its input when that comes through standard input.
+# pack doesn't overwrite its input, however the two are named, and it does overwrite another file.
 cp tiny.txt only-copy.txt
-code=0
-"$PROGRAM" pack - -o only-copy.txt < only-copy.txt || code=$?
-cmp tiny.txt only-copy.txt
-test "$code" = 2
+ln -s only-copy.txt soft
+ln only-copy.txt hard
+"$PROGRAM" pack tiny.txt -o packed
+for input in only-copy.txt soft hard '- < only-copy.txt' '- < soft' '- <> only-copy.txt' \
+  '/dev/stdin < only-copy.txt'; do
+  for output in only-copy.txt ./soft "$PWD/hard"; do
+    code=0
+    eval "\"\$PROGRAM\" pack $input -o \"\$output\"" 2> err || code=$?
+    cmp tiny.txt "$output"
+    test "$code" = 2
+    grep -qx 'blocked: the output would overwrite the input' err
+  done
+
+  cp tiny.txt other
+  eval "\"\$PROGRAM\" pack $input -o other"
+  cmp packed other
+done
