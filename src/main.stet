@@ -112,9 +112,15 @@ fn dump(source: cli.FileOrDash) -> u8 {
   report_damage(damaged_pages)
 }
 
+// Standard input may be redirected from a file. A terminal or a socket can be both read and
+// written.
+fn would_overwrite(source: cli.FileOrDash, out: Path) -> Bool {
+  io.stat(out)?.kind == :file and io.is_same_file(source.path() else "/dev/stdin", out)
+}
+
 fn pack(source: cli.FileOrDash, out: Path) -> u8 {
   file = trace_text.pack(read_all(source))
-  if source.path() is some(path) and io.is_same_file(path, out) { fail OverwritesInput {} }
+  if would_overwrite(source, out) { fail OverwritesInput {} }
   io.save_or_print(out, add => add(file))
   0
 }
