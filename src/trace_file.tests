@@ -95,6 +95,12 @@ test "a damaged header is refused" {
   expect decode(file) fails :unknown_version(2)
 }
 
+test "a header of zeros doesn't pass for an empty roster" {
+  var file = encode(three_pages_of_events())
+  file[8..20].fill(0)
+  expect decode(file) fails :damaged_header
+}
+
 test "a recorder's mistake is refused, with its offset" {
   expect decode(with_page([11, 0, 0, 0])) fails :bad_event(30)
   expect decode(with_page([3, 0, 0, 0, 1, 0, 0, 1])) fails :bad_event(34)
