@@ -101,6 +101,16 @@ test "a header of zeros doesn't pass for an empty roster" {
   expect decode(file) fails :damaged_header
 }
 
+test "a header is refused, whichever run of its bytes is wiped" {
+  whole = encode([Event { tick: 1, actor: 0, serial: 0, change: :alarm }])
+  var file = copy whole
+  from = each(0..header_size)
+  file[from..each(from + 1..=header_size)].fill(each(0, 0xff))
+  if file != whole {
+    expect decode(file) fails :not_a_trace | :unknown_version(_) | :damaged_header
+  }
+}
+
 test "a recorder's mistake is refused, with its offset" {
   expect decode(with_page([11, 0, 0, 0])) fails :bad_event(30)
   expect decode(with_page([3, 0, 0, 0, 1, 0, 0, 1])) fails :bad_event(34)
