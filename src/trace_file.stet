@@ -136,6 +136,9 @@ pub fn open(file: [u8]) -> Trace fails Invalid {
     checksum = header.le32()
     names = header.bytes(size)
     if crc.crc32(0, names) != checksum { fail Invalid.damaged_header }
+
+    // Zeros pass for an empty roster, whose checksum is 0. But a real one has no pages after it.
+    if size == 0 and not header.is_at_end() { fail Invalid.damaged_header }
     read_roster(names)
   } catch e {
     match e {
