@@ -1,7 +1,11 @@
 // Traces that are small, but whose requests have a great many waits or causes between them.
 import tasks
+import ./index
 import ./ranking
+import ./report
 import ./samples { index_of }
+import ./trace_file
+import ./trace_text
 
 // The thread `main` sleeps once in each of `ticks` ticks, each time for a different thread. Those
 // wait in turn for one of `chains` chains of threads, each `depth` long, and each a cause of its
@@ -53,4 +57,29 @@ test "switching between deep chains takes little memory" {
 test "ranking many requests that have many causes takes little memory" {
   expect causes_within(16, Shape { ticks: 2000, chains: 2000, depth: 1, slow: 200, quick: 255 })
     == 2000
+}
+
+test "whatever its shape, a trace is explained and ranked in 50 times its size" {
+  shape = Shape {
+    ticks: each(1, 2000),
+    chains: each(1, 2, 2000),
+    depth: each(1, 20, 400),
+    slow: each(1, 200),
+    quick: each(0, 255),
+  }
+
+  // The other shapes would take too long to write down, or to walk.
+  if shape.chains * shape.depth > 2000 or shape.ticks * shape.depth * shape.slow > 1_000_000 {
+    return
+  }
+
+  file = trace_text.pack(shape.text())
+  text = tasks.isolated(limits: tasks.Limits { memory: (256 << 10) + 50 * file.size }, () => {
+    built = index.build(trace_file.open(file))
+    report.explain(built, built.slowest(), _ => {})
+    report.ranking_text(built, ranking.rank(built, :slowest(100)))
+  })
+
+  count = (shape.slow * (shape.quick + 1)).with_commas()
+  expect text.starts_with("{count} of {count} request")
 }
