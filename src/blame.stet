@@ -54,3 +54,23 @@ pub proof fn chain_uses_up_actors(chain: [ActorId], next: ActorId, actor_count: 
   claim count_outside(chain + [next], actor_count)
     == count_outside(chain, actor_count) - if next < actor_count { 1 } else { 0 }
 }
+
+// Each actor that `follow` adds to a chain is the one that the actor before it was waiting for.
+pub proof fn following_adds_waits(index: Index, start: [ActorId], tick: Int) {
+  require not start.is_empty()
+  decreases count_outside(start, index.actors.size)
+
+  spec found = follow(index, start, tick)
+  claim start.is_prefix_of(found.chain)
+  claim every i in start.size..found.chain.size {
+    state_at(index, found.chain[i - 1], tick) == :waiting_for(found.chain[i])
+  }
+
+  claim found.state is :unknown
+    or found.state == state_at(index, found.chain[found.chain.size - 1], tick)
+
+  if state_at(index, start[start.size - 1], tick) is :waiting_for(next) and not start.has(next) {
+    chain_uses_up_actors(start, next, index.actors.size)
+    following_adds_waits(index, start + [next], tick)
+  }
+}

@@ -4,7 +4,7 @@ part proofs/causes
 
 import ./blame { Blame, blame_at }
 import ./critical_path {
-  CriticalPath, Piece, covers_exactly, has_nearest_lock, is_path_for, names_only_declared,
+  CriticalPath, Piece, covers_exactly, ends_its_chain, is_path_for, names_only_declared,
   nearest_lock,
 }
 import ./events { Actor, ActorId, Kind, max_actors }
@@ -100,21 +100,21 @@ pub fn Groups.new(actors: [Actor]) -> Groups {
   Groups { firsts, actors: proof_only(actors) }
 }
 
-pub fn Groups.cause_of(self, path: CriticalPath, piece: Piece) -> Cause {
+pub fn Groups.cause_of(self, piece: Piece) -> Cause {
   // Unknown time is never credited to a cause, and known time never becomes unknown.
   claim (result is :unknown) == (piece.state is :unknown)
-  claim if has_nearest_locks(@actors, path) { result == cause_of_piece(@actors, path, piece) }
+  claim if ends_its_chain(@actors, piece.link) { result == cause_of_piece(@actors, piece) }
 
   if piece.state is :unknown { return :unknown }
-  link = path.links[piece.link]
-  if link.waiter is none { return :own(piece.state) }
+  link = piece.link
+  if link.waiters == 0 { return :own(piece.state) }
   state = if piece.state is :serving(owner) { State.serving(@firsts[owner]) } else { piece.state }
   :other(@firsts[link.actor], state, link.lock.map(lock => @firsts[lock]))
 }
 
 // Returns the ticks that each cause took, in order of its first appearance.
 pub fn Groups.tally(self, path: CriticalPath) -> Map<Cause, Int> {
-  proved require names_only_declared(path.links, path.pieces, @actors.size)
+  proved require every piece in path.pieces { names_only_declared(piece, @actors.size) }
   proved require path.pieces.is_empty()
     or covers_exactly(path.pieces, path.pieces[0].from, path.pieces[path.pieces.size - 1].to)
 
@@ -134,10 +134,10 @@ pub fn Groups.tally(self, path: CriticalPath) -> Map<Cause, Int> {
 
   var totals = Map<Cause, Int>()
   for done, piece in path.pieces {
-    invariant if has_nearest_locks(@actors, path) { are_totals(totals, @actors, path, done) }
+    invariant if has_sound_pieces(@actors, path) { are_totals(totals, @actors, path, done) }
     invariant every _, ticks in totals { done > 0 and 0 <= ticks <= path.pieces[done - 1].to }
 
-    totals.get_or_insert(@cause_of(path, piece), 0) += piece.ticks()
+    totals.get_or_insert(@cause_of(piece), 0) += piece.ticks()
   }
 
   totals

@@ -4,59 +4,50 @@
 // sleep. A lock passes it on to whoever held the lock at each tick, which needn't be the last
 // holder.
 
-import ./blame { blame_at, follow, includes, state_at }
+import ./blame { blame_at, follow, following_adds_waits, includes, state_at }
 import ./events { Actor, ActorId, Tick }
 import ./index { Index, Request }
 import ./timeline { State }
 
-// One step in a chain of waits. Pieces share the steps that their chains have in common.
+// The last step in a chain of waits. The steps before it aren't kept, since there can be as many
+// as there are actors, for each one of a path's pieces.
 pub data Link {
   actor: ActorId,
-  waiter: Size?,  // The link that was waiting for this one, or none for the request's own thread.
-  lock: ActorId?,  // The nearest lock among the links that were waiting for this one.
-  chain: ProofOnly<List<ActorId>>,  // Its waiters' actors, and then its own.
+  waiters: Size,  // How many come before it in the chain. It's 0 for the request's own thread.
+  lock: ActorId?,  // The nearest lock among those.
+  chain: ProofOnly<List<ActorId>>,  // Its waiters, and then its own actor.
 }
 
 // From the tick `from` up to `to`, the chain ended at `link`, whose actor was in this state.
-pub data Piece { from: Tick, to: Tick, link: Size, state: State }
+pub data Piece { from: Tick, to: Tick, link: Link, state: State }
 
 pub fn Piece.ticks(self) -> Int { @to - @from }
 
-pub type CriticalPath { pub readonly links: List<Link>, pub readonly pieces: List<Piece> }
-  claim are_linked(@links) and every piece in @pieces { piece.link < @links.size }
-
-// Whether each link's chain is the one that's found by going from waiter to waiter.
-pub spec fn are_linked(links: [Link]) -> Bool {
-  every at, link in links {
-    match link.waiter {
-      some(waiter) => waiter < at and link.chain == links[waiter].chain + [link.actor]
-      none => link.chain == [link.actor]
-    }
-  }
-}
+pub type CriticalPath { pub readonly thread: ActorId, pub readonly pieces: List<Piece> }
 
 // Returns who waited for whom during a piece, beginning with the request's own thread.
-pub fn CriticalPath.chain(self, piece: Piece) -> List<ActorId> {
-  require piece.link < @links.size
+pub fn CriticalPath.chain(self, index: Index, piece: Piece) -> List<ActorId> {
+  proved require @thread < index.actors.size and piece.from < piece.to
+  proved require is_blamed_rightly(index, @thread, piece)
+    and ends_its_chain(index.actors, piece.link)
 
   claim never panics
   claim terminates
-  claim result == @links[piece.link].chain
+  claim result == piece.link.chain
 
-  var actors = List<ActorId>(), next: Size? = piece.link
-  while next is some(at) {
-    decreases if next is some(left) { left + 1 } else { 0 }
-    invariant if next is some(left) {
-      left < @links.size and @links[left].chain + actors.reversed() == @links[piece.link].chain
-    } else {
-      actors.reversed() == @links[piece.link].chain
-    }
+  prove blame_at(index, @thread, piece.from).chain == piece.link.chain
+  proof following_adds_waits(index, [@thread], piece.from)
+  var actors: List<ActorId> = [@thread]
+  for depth in 0..piece.link.waiters {
+    invariant actors == piece.link.chain[..depth + 1] and actors[depth] < index.actors.size
 
-    actors.push(@links[at].actor)
-    next = @links[at].waiter
+    line = index.timelines[actors[depth]]
+    state = line.spans[line.position_of(piece.from)].state
+    prove state == state_at(index, actors[depth], piece.from)
+    :waiting_for(next) = state else panic("all but the last in a chain are waiting")
+    actors.push(next)
   }
 
-  actors.reverse()
   actors
 }
 
@@ -70,9 +61,9 @@ pub spec fn covers_exactly(pieces: [Piece], begin: Int, end: Int) -> Bool {
 }
 
 // Whether the piece has the chain and the state that the events give to each one of its ticks.
-pub spec fn is_blamed_rightly(index: Index, thread: ActorId, links: [Link], piece: Piece) -> Bool {
-  piece.link < links.size and every tick in piece.from..piece.to {
-    blame_at(index, thread, tick).chain == links[piece.link].chain
+pub spec fn is_blamed_rightly(index: Index, thread: ActorId, piece: Piece) -> Bool {
+  every tick in piece.from..piece.to {
+    blame_at(index, thread, tick).chain == piece.link.chain
       and blame_at(index, thread, tick).state == piece.state
   }
 }
@@ -86,46 +77,42 @@ pub spec fn nearest_lock(actors: [Actor], waiters: [ActorId]) -> ActorId? {
   }
 }
 
-pub spec fn has_nearest_lock(actors: [Actor], link: Link) -> Bool {
-  not link.chain.is_empty() and link.lock == nearest_lock(actors, link.chain[..link.chain.size - 1])
+// Whether the link's actor, waiters and lock are those of its chain.
+pub spec fn ends_its_chain(actors: [Actor], link: Link) -> Bool {
+  link.chain.size == link.waiters + 1
+    and link.chain[link.waiters] == link.actor
+    and link.lock == nearest_lock(actors, link.chain[..link.waiters])
 }
 
-// Whether all that the links and the pieces name is in a roster of this size.
-pub spec fn names_only_declared(links: [Link], pieces: [Piece], actor_count: Int) -> Bool {
-  (every link in links {
-    link.actor < actor_count and (link.lock else link.actor) < actor_count
-  })
-    and every piece in pieces {
-      if piece.state is :serving(owner) { owner < actor_count }
-    }
+// Whether all that the piece names is in a roster of this size.
+pub spec fn names_only_declared(piece: Piece, actor_count: Int) -> Bool {
+  piece.link.actor < actor_count
+    and (piece.link.lock else piece.link.actor) < actor_count
+    and if piece.state is :serving(owner) { owner < actor_count }
 }
 
 pub spec fn is_path_for(path: CriticalPath, index: Index, request: Request) -> Bool {
-  covers_exactly(path.pieces, request.begin, request.end)
-    and (every piece in path.pieces { is_blamed_rightly(index, request.thread, path.links, piece) })
-    and (every link in path.links { has_nearest_lock(index.actors, link) })
-    and names_only_declared(path.links, path.pieces, index.actors.size)
+  path.thread == request.thread
+    and covers_exactly(path.pieces, request.begin, request.end)
+    and (every piece in path.pieces { is_blamed_rightly(index, request.thread, piece) })
+    and (every piece in path.pieces { ends_its_chain(index.actors, piece.link) })
+    and (every piece in path.pieces { names_only_declared(piece, index.actors.size) })
 }
 
-// An actor that takes the blame back to the tick `floor`, and the span that the walk has reached in
-// its timeline.
-data Frame { actor: ActorId, link: Size, floor: Tick, position: Int }
+// A link whose actor takes the blame back to the tick `floor`, and the span that the walk has
+// reached in that actor's timeline.
+data Frame { link: Link, floor: Tick, position: Int }
 
 // Whether the request's waits lead to this frame at every tick from its floor up to the cursor.
-spec fn is_reached(
-  index: Index,
-  thread: ActorId,
-  links: [Link],
-  frame: Frame,
-  cursor: Int,
-) -> Bool {
-  frame.link < links.size
-    and links[frame.link].actor == frame.actor
-    and frame.actor < index.timelines.size
-    and 0 <= frame.position < index.timelines[frame.actor].spans.size
-    and cursor <= (index.timelines[frame.actor].spans.get(frame.position + 1)?.start else cursor)
+spec fn is_reached(index: Index, thread: ActorId, frame: Frame, cursor: Int) -> Bool {
+  actor = frame.link.actor
+  ends_its_chain(index.actors, frame.link)
+    and actor < index.timelines.size
+    and (frame.link.lock else actor) < index.timelines.size
+    and 0 <= frame.position < index.timelines[actor].spans.size
+    and cursor <= (index.timelines[actor].spans.get(frame.position + 1)?.start else cursor)
     and every tick in frame.floor..cursor {
-      blame_at(index, thread, tick) == follow(index, links[frame.link].chain, tick)
+      blame_at(index, thread, tick) == follow(index, frame.link.chain, tick)
     }
 }
 
@@ -152,20 +139,21 @@ pub fn Walker.walk(edit self, index: Index, request: Request) -> CriticalPath {
   // Nobody is blamed for merely waiting: the chain is followed to its end.
   claim every piece in result.pieces { piece.state is not :waiting_for(_) }
 
-  var links: List<Link> = [
-    Link { actor: request.thread, waiter: none, lock: none, chain: proof_only([request.thread]) },
-  ]
   var pieces = List<Piece>()  // The latest comes first, until the walk is over.
   var stack = List<Frame>()   // This isn't recursion, since a chain can be as long as the roster.
   var cursor = request.end    // Every tick from here on has been assigned.
   var frame = Frame {
-    actor: request.thread,
-    link: 0,
+    link: Link {
+      actor: request.thread,
+      waiters: 0,
+      lock: none,
+      chain: proof_only([request.thread]),
+    },
     floor: request.begin,
     position: index.timelines[request.thread].position_of(cursor),
   }
 
-  @is_on_stack[frame.actor] = true
+  @is_on_stack[frame.link.actor] = true
   loop {
     // While the cursor stands still, frames are first popped, and then pushed for new actors.
     decreases (
@@ -189,34 +177,32 @@ pub fn Walker.walk(edit self, index: Index, request: Request) -> CriticalPath {
     invariant every i in 1..pieces.size { pieces[i].to == pieces[i - 1].from }
 
     // They're blamed rightly, and so will be the ticks that each frame has left.
-    invariant are_linked(links) and @is_on_stack.size == index.actors.size
-    invariant every piece in pieces { is_blamed_rightly(index, request.thread, links, piece) }
-    invariant every link in links { has_nearest_lock(index.actors, link) }
-    invariant names_only_declared(links, pieces, index.actors.size)
-    invariant is_reached(index, request.thread, links, frame, cursor)
+    invariant @is_on_stack.size == index.actors.size
+    invariant every piece in pieces { is_blamed_rightly(index, request.thread, piece) }
+    invariant every piece in pieces { ends_its_chain(index.actors, piece.link) }
+    invariant every piece in pieces { names_only_declared(piece, index.actors.size) }
+    invariant is_reached(index, request.thread, frame, cursor)
     invariant every waiter in stack {
-      request.begin <= waiter.floor and is_reached(index, request.thread, links, waiter, cursor)
+      request.begin <= waiter.floor and is_reached(index, request.thread, waiter, cursor)
     }
 
     // The stack is the frame's chain, which has no actor twice, and the flags mark its actors.
-    invariant links[frame.link].chain == stack.map(waiter => waiter.actor) + [frame.actor]
-    invariant every depth, waiter in stack {
-      links[waiter.link].chain == links[frame.link].chain[..depth + 1]
+    invariant frame.link.chain == stack.map(waiter => waiter.link.actor) + [frame.link.actor]
+    invariant every depth, waiter in stack { waiter.link.chain == frame.link.chain[..depth + 1] }
+
+    invariant every j, later in frame.link.chain {
+      every i in 0..j { frame.link.chain[i] != later }
     }
 
-    invariant every j, later in links[frame.link].chain {
-      every i in 0..j { links[frame.link].chain[i] != later }
-    }
-
-    invariant every id, flag in @is_on_stack { flag == includes(links[frame.link].chain, id) }
+    invariant every id, flag in @is_on_stack { flag == includes(frame.link.chain, id) }
 
     if cursor <= frame.floor {
-      @is_on_stack[frame.actor] = false
+      @is_on_stack[frame.link.actor] = false
       frame = stack.pop() else break
       continue
     }
 
-    spans = index.timelines[frame.actor].spans
+    spans = index.timelines[frame.link.actor].spans
     while spans[frame.position].start >= cursor {
       invariant 0 <= frame.position < spans.size
         and cursor <= (spans.get(frame.position + 1)?.start else cursor)
@@ -226,17 +212,17 @@ pub fn Walker.walk(edit self, index: Index, request: Request) -> CriticalPath {
 
     span = spans[frame.position]
     from = max(span.start, frame.floor)
-    prove every tick in from..cursor { state_at(index, frame.actor, tick) == span.state }
+    prove every tick in from..cursor { state_at(index, frame.link.actor, tick) == span.state }
 
     if span.state is :waiting_for(actor) and not @is_on_stack[actor] {
-      is_lock = index.actors[frame.actor].kind == :lock
-      lock = if is_lock { frame.actor } else { links[frame.link].lock }
-      spec chain = links[frame.link].chain + [actor]
-      links.push(Link { actor, waiter: frame.link, lock, chain: proof_only(chain) })
+      is_lock = index.actors[frame.link.actor].kind == :lock
+      lock = if is_lock { frame.link.actor } else { frame.link.lock }
+      spec chain = frame.link.chain + [actor]
       stack.push(frame)
+      link = Link { actor, waiters: stack.size, lock, chain: proof_only(chain) }
       @is_on_stack[actor] = true
       position = index.timelines[actor].position_of(cursor - 1)
-      frame = Frame { actor, link: links.size - 1, floor: from, position }
+      frame = Frame { link, floor: from, position }
       continue
     }
 
@@ -247,7 +233,7 @@ pub fn Walker.walk(edit self, index: Index, request: Request) -> CriticalPath {
   }
 
   pieces.reverse()
-  CriticalPath { links, pieces }
+  CriticalPath { thread: request.thread, pieces }
 }
 
 pub fn path_for(index: Index, request: Request) -> CriticalPath {

@@ -7,7 +7,7 @@ fn path_of(text: Str) -> List<Text> {
   var walker = Walker.new(built)
   path = walker.walk(built, built.requests[0])
   path.pieces.map(piece => {
-    names = path.chain(piece).map(actor => built.actors[actor].name)
+    names = path.chain(built, piece).map(actor => built.actors[actor].name)
     state = match piece.state {
       :serving(owner) => "serving {built.actors[owner].name}"
       else => "{piece.state}".trim_prefix(":")
@@ -151,13 +151,13 @@ test "every tick's blame matches a plain model" (seed: Int) {
   var walker = Walker.new(built)
   for request in built.requests {
     path = walker.walk(built, request)
-    expect blame_by_tick(path) == List.filled_by(
+    expect blame_by_tick(built, path) == List.filled_by(
       request.duration(),
       i => model_blame(all, request.thread, request.begin + i),
     )
     for piece in path.pieces {
-      waiters = path.chain(piece).reversed()[1..].filter(actor => lock_ids.has(actor))
-      expect path.links[piece.link].lock == waiters.first()
+      waiters = path.chain(built, piece).reversed()[1..].filter(actor => lock_ids.has(actor))
+      expect piece.link.lock == waiters.first()
     }
   }
 }
@@ -169,8 +169,8 @@ test "losing events only ever turns blame into unknown" (seed: Int) {
   var walker = Walker.new(whole)
   for request in lossy.requests {
     expect whole.requests.has(request)
-    truth = blame_by_tick(walker.walk(whole, request))
-    for i, blame in blame_by_tick(walker.walk(lossy, request)) {
+    truth = blame_by_tick(whole, walker.walk(whole, request))
+    for i, blame in blame_by_tick(lossy, walker.walk(lossy, request)) {
       if blame.state is :unknown {
         expect blame.chain == truth[i].chain.first_items(blame.chain.size)
       } else {

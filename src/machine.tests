@@ -86,7 +86,7 @@ test "the blame found from the events is what really held each request up" (seed
 
   var walker = Walker.new(built)
   for request in built.requests {
-    expect blame_by_tick(walker.walk(built, request))
+    expect blame_by_tick(built, walker.walk(built, request))
       == truth[request.begin..request.end].map(blames => blames[request.thread])
   }
 }

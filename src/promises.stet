@@ -3,7 +3,9 @@
 
 part proofs/promises
 
-import ./blame { blame_at, chain_uses_up_actors, count_outside, follow, state_at }
+import ./blame {
+  blame_at, chain_uses_up_actors, count_outside, follow, following_adds_waits, state_at,
+}
 import ./causes { Cause, ticks_due_to }
 import ./critical_path { path_for }
 import ./events { ActorId, Change, Event, events_of }
@@ -55,7 +57,7 @@ pub proof fn no_bystander_is_blamed(index: Index, request: Request) {
 
   spec path = path_for(index, request)
   claim every piece in path.pieces {
-    chain = path.chain(piece)
+    chain = piece.link.chain
     chain.first() == request.thread and every tick in piece.from..piece.to {
       every i in 1..chain.size { awaits(index, chain[i - 1], chain[i], tick) }
     }
@@ -73,7 +75,7 @@ pub proof fn hidden_time_is_unknown(index: Index, request: Request) {
   spec path = path_for(index, request)
   claim every piece in path.pieces {
     every tick in piece.from..piece.to {
-      every actor in path.chain(piece) {
+      every actor in piece.link.chain {
         if is_hidden(index, actor, tick) { piece.state is :unknown }
       }
     }
@@ -104,7 +106,7 @@ pub proof fn next_event_bears_out_blame(index: Index, request: Request) {
   claim every piece in path.pieces {
     every tick in piece.from..piece.to {
       piece.state is :unknown
-        or (path.chain(piece).last() is some(actor)
+        or (piece.link.chain.last() is some(actor)
           and next_event(events_of(index.events, actor), tick) is some(next)
           and can_precede(piece.state, next.change))
     }
@@ -123,9 +125,9 @@ pub proof fn losses_never_move_blame(whole: Index, lossy: Index, request: Reques
   claim every piece in path.pieces {
     every true_piece in truth.pieces {
       if max(piece.from, true_piece.from) < min(piece.to, true_piece.to) {
-        path.chain(piece).is_prefix_of(truth.chain(true_piece))
+        piece.link.chain.is_prefix_of(true_piece.link.chain)
           and (piece.state is :unknown
-            or (piece.state == true_piece.state and path.chain(piece) == truth.chain(true_piece)))
+            or (piece.state == true_piece.state and piece.link.chain == true_piece.link.chain))
       }
     }
   } by {

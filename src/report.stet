@@ -2,7 +2,7 @@
 
 import unicode
 import ./causes { Cause, Groups, group_name }
-import ./critical_path { CriticalPath, Piece, path_for }
+import ./critical_path { Piece, path_for }
 import ./events { Actor, ActorId, Kind }
 import ./index { Index, Request }
 import ./ranking { Ranking, whole_vote }
@@ -29,7 +29,7 @@ pub fn explain<E>(index: Index, request: Request, add: fn([u8]) fails E) {
     for piece in path.pieces {
       after = (piece.from - request.begin).with_commas().pad_start(width)
       ticks = piece.ticks().with_commas().pad_start(width)
-      add("{after}  {ticks}  {piece_text(index.actors, path, piece)}\n")
+      add("{after}  {ticks}  {piece_text(index.actors, path.chain(index, piece), piece)}\n")
     }
 
     add("\n{totals_table(index.actors, totals, duration)}")
@@ -70,14 +70,14 @@ fn totals_table(actors: [Actor], totals: Map<Cause, Int>, duration: Int) -> Text
   unicode.format_table(rows, [:right, :right])
 }
 
-fn piece_text(actors: [Actor], path: CriticalPath, piece: Piece) -> Text {
-  chain = path.chain(piece).map(id => {
+fn piece_text(actors: [Actor], chain: [ActorId], piece: Piece) -> Text {
+  names = chain.map(id => {
     actor = actors[id]
     if actor.kind == :lock { "lock {actor.name}" } else { actor.name }
   })
 
-  kind = actors[path.links[piece.link].actor].kind
-  "{chain.join(" > ")}: {state_text(kind, piece.state, id => actors[id].name)}"
+  kind = actors[piece.link.actor].kind
+  "{names.join(" > ")}: {state_text(kind, piece.state, id => actors[id].name)}"
 }
 
 fn cause_text(actors: [Actor], cause: Cause) -> Text {

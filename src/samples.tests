@@ -15,9 +15,9 @@ pub fn index_of(text: Str) -> Index {
 pub data Blame { chain: List<ActorId>, state: State }
 
 // Returns the blame for each tick of the path's pieces.
-pub fn blame_by_tick(path: CriticalPath) -> List<Blame> {
+pub fn blame_by_tick(built: Index, path: CriticalPath) -> List<Blame> {
   path.pieces.flat_map(piece => {
-    List.filled(piece.ticks(), Blame { chain: path.chain(piece), state: piece.state })
+    List.filled(piece.ticks(), Blame { chain: path.chain(built, piece), state: piece.state })
   })
 }
 

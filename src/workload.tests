@@ -24,7 +24,9 @@ test "a whole trace has every request, no unknown time, and no blame for the met
   for request in built.requests {
     path = walker.walk(built, request)
     expect path.pieces.all(piece => piece.state is not :unknown)
-    expect path.links.all(link => built.actors[link.actor].name != "metrics")
+    expect path.pieces.all(
+      piece => path.chain(built, piece).all(actor => built.actors[actor].name != "metrics")
+    )
   }
 }
 

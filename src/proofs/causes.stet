@@ -2,20 +2,18 @@
 
 part of causes
 
-spec fn has_nearest_locks(actors: [Actor], path: CriticalPath) -> Bool {
-  (every link in path.links { has_nearest_lock(actors, link) })
-    and every piece in path.pieces { piece.from < piece.to }
+spec fn has_sound_pieces(actors: [Actor], path: CriticalPath) -> Bool {
+  every piece in path.pieces { ends_its_chain(actors, piece.link) and piece.from < piece.to }
 }
 
-spec fn cause_of_piece(actors: [Actor], path: CriticalPath, piece: Piece) -> Cause {
-  link = path.links.get(piece.link) else return :unknown
-  cause_for(actors, Blame { chain: link.chain, state: piece.state })
+spec fn cause_of_piece(actors: [Actor], piece: Piece) -> Cause {
+  cause_for(actors, Blame { chain: piece.link.chain, state: piece.state })
 }
 
 spec fn ticks_of_pieces(cause: Cause, actors: [Actor], path: CriticalPath, count: Int) -> Int {
   piece = path.pieces.get(count - 1) else return 0
   ticks_of_pieces(cause, actors, path, count - 1)
-    + if cause_of_piece(actors, path, piece) == cause { piece.to - piece.from } else { 0 }
+    + if cause_of_piece(actors, piece) == cause { piece.to - piece.from } else { 0 }
 }
 
 spec fn are_totals(
@@ -77,7 +75,7 @@ proof fn pieces_count_ticks(
       request.begin,
       piece.from,
       piece.to,
-      cause_of_piece(index.actors, path, piece),
+      cause_of_piece(index.actors, piece),
     )
   }
 }

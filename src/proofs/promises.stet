@@ -59,25 +59,6 @@ proof fn state_survives(whole: Index, lossy: Index, actor: ActorId, tick: Int) {
   }
 }
 
-proof fn following_adds_waits(index: Index, start: [ActorId], tick: Int) {
-  require not start.is_empty()
-  decreases count_outside(start, index.actors.size)
-
-  spec found = follow(index, start, tick)
-  claim start.is_prefix_of(found.chain)
-  claim every i in start.size..found.chain.size {
-    state_at(index, found.chain[i - 1], tick) == :waiting_for(found.chain[i])
-  }
-
-  claim found.state is :unknown
-    or found.state == state_at(index, found.chain[found.chain.size - 1], tick)
-
-  if state_at(index, start[start.size - 1], tick) is :waiting_for(next) and not start.has(next) {
-    chain_uses_up_actors(start, next, index.actors.size)
-    following_adds_waits(index, start + [next], tick)
-  }
-}
-
 spec fn follows_waits(index: Index, thread: ActorId, tick: Int) -> Bool {
   found = blame_at(index, thread, tick)
   found.chain.first() == thread
