@@ -15,7 +15,9 @@ import ./index { Index, Request }
 // A vote has this many parts.
 pub const whole_vote = 1_000_000_000
 
-const requests_per_batch = 256
+// Batches are counted in parallel. Each has a total for every cause, so their number is limited.
+const min_batch_size = 256
+const max_batches = 16
 
 pub type Percent = Int where 1 <= it <= 100
 
@@ -98,16 +100,17 @@ pub fn rank(index: Index, slowness: Slowness) -> Ranking {
   prove slow == at_least(index.requests, threshold)
 
   groups = Groups.new(index.actors)
-  batches = parallel.filled_by(slow.size.ceil_div(requests_per_batch), batch => {
-    count_votes(index, groups, slow[batch * requests_per_batch..].first_items(requests_per_batch))
+  batch_size = max(slow.size.ceil_div(max_batches), min_batch_size)
+  batches = parallel.filled_by(slow.size.ceil_div(batch_size), batch => {
+    count_votes(index, groups, slow[batch * batch_size..].first_items(batch_size))
   })
 
   var totals = Map<Cause, Standing>()
   for done, batch in batches {
-    invariant are_totals(totals, index, slow[..min(done * requests_per_batch, slow.size)])
+    invariant are_totals(totals, index, slow[..min(done * batch_size, slow.size)])
 
-    spec counted = slow[..done * requests_per_batch]
-    spec more = slow[done * requests_per_batch..min((done + 1) * requests_per_batch, slow.size)]
+    spec counted = slow[..done * batch_size]
+    spec more = slow[done * batch_size..min((done + 1) * batch_size, slow.size)]
     prove are_totals(batch, index, more)
     add_batch(edit totals, batch)
     prove every cause: Cause {
@@ -117,7 +120,7 @@ pub fn rank(index: Index, slowness: Slowness) -> Ranking {
       scores_add_up(cause, index, counted, more)
     }
 
-    prove counted + more == slow[..min((done + 1) * requests_per_batch, slow.size)]
+    prove counted + more == slow[..min((done + 1) * batch_size, slow.size)]
   }
 
   proof totals_are_earned(totals, index, slow)

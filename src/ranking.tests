@@ -86,7 +86,7 @@ test "over several batches, every tick of every slow request is counted once" {
   built = index.build(trace_file.open(file))
   standings = rank(built, :at_least(1200)).standings
   slow = built.requests.filter(request => request.end - request.begin >= 1200)
-  expect slow.size > 2 * requests_per_batch
+  expect slow.size > 2 * min_batch_size
   expect standings.sum(standing => standing.ticks) == slow.sum(request => request.duration())
   expect standings.map(standing => -standing.votes).is_sorted()
 
