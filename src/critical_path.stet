@@ -35,7 +35,6 @@ pub fn CriticalPath.chain(self, index: Index, piece: Piece) -> List<ActorId> {
   claim terminates
   claim result == piece.link.chain
 
-  prove blame_at(index, @thread, piece.from).chain == piece.link.chain
   proof following_adds_waits(index, [@thread], piece.from)
   var actors: List<ActorId> = [@thread]
   for depth in 0..piece.link.waiters {

@@ -93,9 +93,6 @@ proof fn blame_is_borne_out(index: Index, thread: ActorId, tick: Int) {
       and can_precede(found.state, next.change))
 
   following_adds_waits(index, [thread], tick)
-  if found.state is not :unknown and found.chain.last() is some(actor) {
-    known_state_is_surrounded(index, actor, tick)
-  }
 }
 
 proof fn blame_survives(whole: Index, lossy: Index, start: [ActorId], tick: Int) {
