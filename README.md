@@ -62,7 +62,7 @@ share  requests       ticks  worst id  cause
 | `dump TRACE` | Prints a trace as text |
 | `pack TEXT -o TRACE` | Turns that text back into a trace |
 
-An input of `-` is standard input. The exit code is 1 for an invalid trace or a request that can't be explained, 2 for a wrong option or a file that can't be read or written, and 3 if the answer was printed but damaged pages had to be skipped.
+An input of `-` is standard input. The exit code is 1 for an invalid trace or a request that can't be explained, 2 for a wrong option or a file that can't be read or written, and 3 if the answer was printed but damaged pages had to be skipped. A closed pipe ends the command quietly, with 141.
 
 ## Traces
 A trace declares its threads, locks and devices, and then lists their events in order of time. In text, an event is `TICK NAME EVENT`, as in [the example](examples/slow-second.txt).
@@ -71,14 +71,16 @@ A trace declares its threads, locks and devices, and then lists their events in 
 |-|-|-|
 | `run CORE`, `preempt`, `sleep` | a thread | It gets a core, loses it, or gives it up to wait |
 | `wake NAME`, `alarm` | a thread | Its wait for that thread, lock or device, or for a timer, is over |
-| `begin ID`, `end ID` | a thread | It begins or finishes a request |
+| `begin ID`, `end ID` | a thread | It begins or finishes a request. No two requests may have the same id |
 | `grant THREAD`, `release` | a lock or a device | It now belongs to that thread, or to nobody |
 | `stop` | any | The recording is over. `TICK stop` stops them all |
 | `lost COUNT` | any | Only in text: that many of its events are missing here |
 
 In the binary form, each thread, lock and device numbers its own events, so a lost event leaves a gap, and the time around it is labeled unknown. So is the time after a last event. An event takes about 7 bytes, in pages of 4 KB that each have a checksum. The layout is at the top of [src/trace_file.stet](src/trace_file.stet).
 
-The whole index is kept in memory. On four cores, ranking a 443 MB trace with 59 million events and 5 million requests takes about 4 seconds and 1.5 GB. A path can be far larger than its trace, if a request keeps switching between waits that are thousands of threads deep: a contrived 150 KB trace takes 300 MB, and doubling it takes four times that.
+The whole index is kept in memory. On four cores, ranking a 443 MB trace with 59 million events and 5 million requests takes about 4 seconds and 1.5 GB. Memory grows in proportion to the trace, plus the table of causes that's printed, which repeats their names.
+
+Time can grow with the square of the trace, since each slow request's path is walked by itself, and each wait is followed to the end of its chain. Ranking 20,000 requests that all queue for one lock takes 2 seconds. One request that switches 8,000 times between chains that are 8,000 threads deep takes 1 second, and `explain` prints each of those chains in full.
 
 ## What's proved, and what's tested
 The proofs start at the events that are decoded from a trace, and stop at the path, the totals and the ranking, before those are put into words. They take the events at their word: a wakeup names what the thread was waiting for, and a lost event leaves a gap in the numbers.
@@ -88,7 +90,7 @@ Proved, for every trace:
 - **Coverage.** A critical path's pieces cover the request's duration exactly, with no gap or overlap.
 - **Blame.** Every tick of a piece has the chain and the state that the events give it, by the short rule in [src/blame.stet](src/blame.stet).
 - **No bystanders.** A chain begins with the request's own thread. At each tick, each later member either ended the sleep that the one before it was in, or held the lock that comes before it.
-- **Unknown time.** If missing events hide a tick of any thread, lock or device on the chain, that tick is labeled unknown. Nor does a piece ever end its chain in a state that the next event rules out, as a release rules out a free lock.
+- **Unknown time.** If missing events hide a tick of any thread, lock or device on the chain, that tick is labeled unknown. And the last member of a chain is never said to be doing what its own next event rules out, such as being free just before a release.
 - **Losses.** If a request is explained both with and without some events, it has the same begin and end, and each of its ticks keeps its blame or becomes unknown. A reused id can escape this, as NOTES.md says.
 - **Totals.** A request's total for each cause is the number of its ticks that have that cause, and the totals add up to its duration.
 - **Ranking.** The slow requests are those that the option asks for, and each of their ticks is counted once, for its own cause. Every cause that delayed one is listed once, in order of its votes, with the right votes, ticks, number of requests and worst id. A request's vote is split into a billion parts, rounded down.
@@ -102,6 +104,7 @@ Only tested:
 - That decoding gives back the events that were written. Damage is tested to be refused or reported, and never to make up an event.
 - All that's printed: each piece and total is compared with a plain model on random traces, and the ranking's table with worked examples.
 - The order of causes that tie, the counts of what's missing, and why a request was left out.
+- That memory is in proportion to the trace, on traces with deep chains, many requests and many causes.
 - The command line and its exit codes, the text form, `simulate`, and that every command finishes.
 
 Checked at run time: the indexes and arithmetic in printing, `pack`, `dump` and `simulate`, and in gathering the ranking's votes, which would overflow at 9 billion slow requests.
