@@ -1,24 +1,26 @@
 # Notes
 
 ## Open questions
-- May a recorder use a request's id again? Taken as no, so such an id is left out. But if the end of one use and the begin of the next are both lost, what's left looks like one long request, and is explained as one, with blame for the time between the two uses. It can't be told from a real long request that lost two events. The alternative is to leave out every request whose thread lost two events during it.
-- Should a wakeup be believed if the waker's own events don't show it running then? Taken as yes, since a recorder may date a wakeup after the waker has gone to sleep. So a wakeup that names the wrong thread gets that thread blamed. The alternative is to label the whole sleep unknown.
-- Should a request that's still waiting when the recording stops be explained up to the stop? Taken as no, since it has no duration. It's counted and left out, though it may be the slowest of all.
-- How large a trace has to be handled quickly, and how long may a name be? SPEC.md sets no limits, so there are none. README.md says which traces are slow.
-- SPEC.md gives no trace format, and no machine to record. So the program defines both: README.md has the format, and `simulate` runs the machine.
-- Is the thread that occupied a core to blame for another's wait for it? Taken as no. The path follows only lock holders, worker threads and devices, so it stops at "waiting for a core".
-- Can a request move from one thread to another? Taken as no, since SPEC.md speaks of "its own thread". Work that it hands to other threads is found through their wakeups.
+None.
 
 ## Rules that must always hold
 1. The pieces of a critical path cover my request's duration exactly: no gap, no overlap, and nothing outside it.
 2. Work that nobody on the path was waiting for gets no blame. That includes what a thread did before it took the lock that I was waiting for.
-3. Time hidden by missing events is labeled unknown. Losing events never moves blame from one cause to another.
+3. Time hidden by missing events is labeled unknown. Losing events never moves blame from one cause to another. The exceptions are a reused id and a core with two holders, both below.
 4. The ranking counts every tick of every slow request once, and a cause that many of them share comes above one freak delay.
 5. A damaged trace never crashes or hangs the command, and I'm told about the damage.
+6. A thread is named as a core's holder only for ticks at which its own events put it on the very core that the waiting thread got next. Threads on other cores get no blame.
+7. `--core-holders` only divides up the ticks that were "waiting for a core". Every other tick keeps its chain and state, the path still covers the request exactly, and the ranking still counts each tick once.
+8. Losing events never turns a taken core into an idle one, an idle one into a taken one, or one holder into another.
 
 ## Other rules
+- The program defines the trace format and the machine: README.md has the format, and `simulate` runs the machine.
+- There's no limit on a trace's size or a name's length. The slow traces that README.md gives are acceptable.
 - A request lasts from its begin tick up to, but not including, its end tick.
-- A request is explained only if its id has one begin and then one end, on the same thread. Others are counted and left out.
+- A request is explained only if its id has one begin and then one end, on the same thread. Others are counted and left out, as is one that's still waiting when the recording stops, though it may be the slowest of all.
+- A request never moves to another thread. Work that it hands to other threads is found through their wakeups.
+- A recorder may not use a request's id again, so such an id is left out. But if the end of one use and the begin of the next are both lost, what's left is explained as one long request, with blame for the time between the two uses.
+- A wakeup is believed even if the waker's own events don't show it running then, so one that names the wrong thread gets that thread blamed.
 - A wait for a thread is blamed on all that the thread did during the wait, including jobs that were ahead in its queue. A wait for a lock is blamed on whoever held it at each tick.
 - A device ends the chain. The thread that it was serving is named, but not followed.
 - Before its event number 0, a thread counts as asleep, a lock as free and a device as idle. If that event rules this out, as a release does, the time before it is unknown.
@@ -32,3 +34,15 @@
 - In text, a `lost` line has to be in order of time and before its actor's stop, like an event. So does each stop of a `TICK stop`, which is refused if any actor has stopped already.
 - A `lost` that no event of its actor follows leaves no gap, so it isn't counted. It's reported as a recording without a stop.
 - `pack` refuses to overwrite its input, even if that comes through standard input.
+
+### With `--core-holders`
+- Only `explain` and `rank` take the option. Without it, the path stops at "waiting for a core".
+- A wait that ends in `run C` was for core C, whichever thread on the path was waiting, and even if that thread ran for no ticks since its last wait. A wait that ends in a stop stays "waiting for a core".
+- A thread holds core C at a tick if it counts as running then, its latest `run` was `run C`, and it has had only begins and ends since, with no event missing.
+- A core is taken if exactly one thread holds it, whatever events other threads have lost. It's idle if none holds it and none could have. Otherwise it's unknown.
+- A thread could have held a core if its own events leave the tick unknown, as after its stop, or if it's running but holds no core. One that's asleep right up to its stop couldn't have, if no event is missing between that sleep and the stop. That includes a thread whose event number 0 is its stop.
+- Two holders contradict each other, so losing the events of one may get the other named.
+- The core ends the chain, and its number is printed without commas. Core lines that touch and would read the same are one line.
+- In the totals and the ranking, all cores count as one, whoever was waiting. Holders are grouped up to the slash, the nearest lock is added, and a core's unknown ticks join the one cause `unknown`.
+- The option changes neither the first line of `explain` nor which requests are slow.
+- Ranking five million simulated requests takes at most about twice the time and memory that it does without the option. Memory stays in proportion to the trace, however many threads and cores it has.

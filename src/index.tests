@@ -41,7 +41,7 @@ test "a request's duration is never guessed" {
     == [(1, :no_begin), (2, :no_end), (3, :mismatched), (4, :mismatched), (5, :mismatched)]
 }
 
-// This is the first open question in NOTES.md.
+// NOTES.md gives this as an exception to the rule on losses.
 test "two uses of an id look like one request, if the end and the begin between them are lost" {
   built = index_of("thread a\n1 a begin 5\n9 a lost 2\n9 a end 5")
   expect built.requests == [Request { id: 5, thread: 0, begin: 1, end: 9 }]
