@@ -1,10 +1,11 @@
 // Random traces, and a plain model of who's to blame in them.
 import random
+import ./cores { CoreWait, Occupancy }
 import ./events { ActorId, Change, Event, Roster }
 import ./samples { Blame }
 import ./timeline { State }
 
-const thread_count = 4
+pub const thread_count = 4
 pub const lock_ids: List<ActorId> = [4, 5]
 const actor_count = 7  // The last is a device.
 
@@ -83,6 +84,72 @@ pub fn model_blame(all: [Event], thread: ActorId, tick: Int) -> Blame {
     if chain.has(next) { return Blame { chain, state: :unknown } }
     chain.push(next)
   }
+}
+
+// The same events on several cores. Two threads often have the same one, and each actor stops at a
+// tick of its own, which for some is early.
+pub fn random_core_events(seed: Int) -> List<Event> {
+  var rng = random.stream(seed, 2), all = List<Event>()
+  var serials: List<Size?> = List.filled(actor_count, 0)  // It's none once the actor has stopped.
+  cores: List<u32> = [0, 1, 4_294_967_295]
+  for event in random_events(seed) {
+    serial = serials[event.actor] else continue
+    change: Change = if rng.chance(0.005) {
+      :stop
+    } else if event.change is :run(_) {
+      :run(cores[rng.below(cores.size)])
+    } else {
+      event.change
+    }
+
+    all.push(Event { ..event, change })
+    serials[event.actor] = if change is :stop { none } else { serial + 1 }
+  }
+
+  all
+}
+
+fn model_held_core(all: [Event], thread: ActorId, tick: Int) -> u32? {
+  if model_state(all, thread, tick) is not :running { return none }
+  own = all.filter(event => event.actor == thread and event.tick <= tick)
+  since_run = own[(try own.find_last_where(event => event.change is :run(_)))..]
+  :run(core) = since_run[0].change else panic("it's a run")
+  is_whole = since_run[since_run.size - 1].serial - since_run[0].serial == since_run.size - 1
+  if is_whole and since_run[1..].all(event => event.change is :begin(_) | :end(_)) {
+    core
+  } else {
+    none
+  }
+}
+
+fn model_could_have_held(all: [Event], thread: ActorId, tick: Int) -> Bool {
+  before = all.last_where(event => event.actor == thread and event.tick <= tick)
+  after = all.first_where(event => event.actor == thread and event.tick > tick) else return true
+  sleeps_until_stop = (before?.change else :sleep) is :sleep
+    and after.change is :stop
+    and after.serial == (before?.serial else -1) + 1
+
+  match model_state(all, thread, tick) {
+    :unknown => not sleeps_until_stop
+    :running => model_held_core(all, thread, tick) is none
+    else => false
+  }
+}
+
+pub fn model_occupancy(all: [Event], core: u32, tick: Int) -> Occupancy {
+  threads = List.filled_by(thread_count, id => ActorId(id))
+  match threads.filter(thread => model_held_core(all, thread, tick) == core) {
+    [holder] => :taken_by(holder)
+    [] if not threads.any(thread => model_could_have_held(all, thread, tick)) => :idle
+    else => :unknown
+  }
+}
+
+pub fn model_core_wait(all: [Event], thread: ActorId, tick: Int) -> CoreWait? {
+  if model_state(all, thread, tick) is not :waiting_for_core { return none }
+  next = try all.first_where(event => event.actor == thread and event.tick > tick)
+  :run(core) = next.change else return none
+  CoreWait { core, occupancy: model_occupancy(all, core, tick) }
 }
 
 pub fn with_losses(all: [Event], seed: Int, percent: Int) -> List<Event> {

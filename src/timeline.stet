@@ -148,6 +148,13 @@ pub fn Builder.finish(take self) -> Timeline {
   Timeline { spans }
 }
 
+// Returns an actor's state from its previous event, if there's one, up to the next.
+pub fn state_before(kind: Kind, previous: Event?, next: Event) -> State {
+  if next.serial != (previous?.serial else -1) + 1 { return :unknown }
+  phase = if previous is some(last) { phase_after(last.change) } else { first_phase(kind) }
+  state_between(kind, phase, next.change)
+}
+
 fn continue_as(edit spans: List<Span>, now: Tick, state: State) {
   if spans.last() is some(last) and last.state == state { return }
   spans.push(Span { start: now, state })
