@@ -2,9 +2,10 @@
 //
 // While a thread sleeps, the blame passes to whatever woke it, but only for the ticks of that
 // sleep. A lock passes it on to whoever held the lock at each tick, which needn't be the last
-// holder.
+// holder. If the index has cores, a wait for one is then divided among those who held it.
 
 import ./blame { blame_at, follow, following_adds_waits, includes, state_at }
+import ./cores { CoreWait, Cores }
 import ./events { Actor, ActorId, Tick }
 import ./index { Index, Request }
 import ./timeline { State }
@@ -18,8 +19,9 @@ pub data Link {
   chain: ProofOnly<List<ActorId>>,  // Its waiters, and then its own actor.
 }
 
-// From the tick `from` up to `to`, the chain ended at `link`, whose actor was in this state.
-pub data Piece { from: Tick, to: Tick, link: Link, state: State }
+// From the tick `from` up to `to`, the chain ended at `link`, whose actor was in this state. If
+// that's a wait for a core that was followed, `core_wait` says who had the core.
+pub data Piece { from: Tick, to: Tick, link: Link, state: State, core_wait: CoreWait? = none }
 
 pub fn Piece.ticks(self) -> Int { @to - @from }
 
@@ -128,6 +130,48 @@ pub fn Walker.new(index: Index) -> Walker {
 }
 
 pub fn Walker.walk(edit self, index: Index, request: Request) -> CriticalPath {
+  proved require @suits(index) and request.thread < index.actors.size
+
+  claim never panics
+  claim terminates
+  claim @suits(index)
+  claim is_path_for(result, index, request)
+
+  // Nobody is blamed for merely waiting: the chain is followed to its end.
+  claim every piece in result.pieces { piece.state is not :waiting_for(_) }
+
+  path = @follow_wakeups(index, request)
+  cores = index.cores else return path
+  var pieces = List<Piece>()
+  for piece in path.pieces {
+    if piece.state is :waiting_for_core {
+      divide_wait(edit pieces, cores, piece)
+    } else {
+      pieces.push(piece)
+    }
+  }
+
+  CriticalPath { thread: path.thread, pieces }
+}
+
+// Adds the parts of a wait for a core. Two waits that touch are already one piece if they have the
+// same chain, so only parts of this piece can need joining.
+fn divide_wait(edit pieces: List<Piece>, cores: Cores, whole: Piece) {
+  var from = whole.from
+  while from < whole.to {
+    (core_wait, end) = cores.wait_at(whole.link.actor, from)
+    to = min(end, whole.to)
+    if from > whole.from and pieces[pieces.size - 1].core_wait == core_wait {
+      pieces[pieces.size - 1].to = to
+    } else {
+      pieces.push(Piece { ..whole, from, to, core_wait })
+    }
+
+    from = to
+  }
+}
+
+fn Walker.follow_wakeups(edit self, index: Index, request: Request) -> CriticalPath {
   proved require @suits(index) and request.thread < index.actors.size
 
   claim never panics

@@ -1,5 +1,8 @@
-import ./model { lock_ids, model_blame, random_events, random_roster, with_losses }
-import ./samples { blame_by_tick, index_of, index_of_events }
+import ./model {
+  lock_ids, model_blame, model_blame_with_cores, random_core_events, random_events, random_roster,
+  with_losses,
+}
+import ./samples { Blame, blame_by_tick, index_of, index_of_events }
 
 // The path of the trace's first request, with a line such as "0-5 a>b running" for each piece.
 fn path_of(text: Str) -> List<Text> {
@@ -177,5 +180,34 @@ test "losing events only ever turns blame into unknown" (seed: Int) {
         expect blame == truth[i]
       }
     }
+  }
+}
+
+// The ticks of each piece that isn't a wait for a core.
+fn other_pieces(path: CriticalPath) -> List<(Tick, Tick)> {
+  path.pieces
+    .filter(piece => piece.state is not :waiting_for_core)
+    .map(piece => (piece.from, piece.to))
+}
+
+test "with core holders, every tick matches a plain model, and only waits for a core are divided" (
+  seed: Int,
+) {
+  all = with_losses(random_core_events(seed), seed, each(0, 10))
+  plain = index_of_events(random_roster(), all)
+  built = index_of_events(random_roster(), all, core_holders: true)
+  expect built.requests == plain.requests
+  var walker = Walker.new(built)
+  for request in built.requests {
+    (path, plain_path) = (walker.walk(built, request), walker.walk(plain, request))
+    blames = blame_by_tick(built, path)
+    expect blames == List.filled_by(
+      request.duration(),
+      i => model_blame_with_cores(all, request.thread, request.begin + i),
+    )
+
+    expect blames.map(blame => Blame { ..blame, core_wait: none })
+      == blame_by_tick(plain, plain_path)
+    expect other_pieces(path) == other_pieces(plain_path)
   }
 }

@@ -2,6 +2,7 @@
 
 part proofs/index
 
+import ./cores { Cores, Tracker }
 import ./events {
   Actor, ActorId, Event, RequestId, Tick, are_in_order, events_of, is_declared, max_actors,
 }
@@ -62,6 +63,7 @@ pub type Index {
   pub readonly requests: List<Request>,    // In order of id.
   pub readonly incomplete: List<(RequestId, Defect)>,
   pub readonly losses: Losses,
+  pub readonly cores: Cores?,  // Only if waits for a core are to be followed to its holders.
   pub readonly events: ProofOnly<List<Event>>,  // All that were read from the trace.
 }
   claim @actors.size <= max_actors
@@ -109,13 +111,14 @@ pub fn Index.slowest(self) -> Request fails NoRequest {
 // A request's begin or end event.
 data Mark { id: RequestId, tick: Tick, thread: ActorId, is_end: Bool }
 
-pub fn build(trace: Trace) -> Index {
+pub fn build(trace: Trace, core_holders: Bool = false) -> Index {
   claim never panics
   claim terminates
   claim if succeeds { result.actors == trace.roster.actors }
 
   actors = trace.roster.actors
   var builders = actors.map(actor => Builder.new(actor.kind)), marks = List<Mark>()
+  var tracker: Tracker? = if core_holders { Tracker.new(actors) } else { none }
   var reader = trace.reader()
   while reader.next() is some(event) {
     decreases reader.bytes_left()
@@ -127,6 +130,7 @@ pub fn build(trace: Trace) -> Index {
     invariant marks == marks_in(reader.checker.admitted)
 
     builders[event.actor].add(event)
+    if edit tracker is some(active) { active.add(event) }
     if event.change is :begin(id) | :end(id) {
       is_end = event.change is :end(_)
       marks.push(Mark { id, tick: event.tick, thread: event.actor, is_end })
@@ -149,8 +153,9 @@ pub fn build(trace: Trace) -> Index {
     timelines.push(builder.finish())
   }
 
+  cores: Cores? = if take tracker is some(active) { active.finish() } else { none }
   (requests, incomplete) = pair_all(marks, all)
-  Index { actors, timelines, requests, incomplete, losses, events: all }
+  Index { actors, timelines, requests, incomplete, losses, cores, events: all }
 }
 
 fn all_events(reader: Reader) -> ProofOnly<List<Event>> {

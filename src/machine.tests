@@ -1,3 +1,4 @@
+import ./cores { CoreWait, Occupancy }
 import ./critical_path { Walker }
 import ./samples { Blame, blame_by_tick, index_of_events }
 
@@ -58,12 +59,14 @@ fn Machine.true_blame(self, thread: ActorId) -> Blame {
 
 const request_count = 12
 
-// Returns the events, and each client's true blame at each tick.
-fn run_at_random(seed: Int, cores: u32) -> (List<Event>, List<List<Blame>>) {
+// Returns the events, and at each tick each client's true blame and each thread's status.
+fn run_at_random(seed: Int, cores: u32) -> (List<Event>, List<List<Blame>>, List<List<Status>>) {
   var rng = random.new(seed), started = 0, truth = List<List<Blame>>()
+  var statuses = List<List<Status>>()
   var machine = Machine.new(test_roster(), cores, 3, random.stream(seed, 1))
   while machine.agenda.peek()?.tick is some(next_tick) {
     truth.grow_to(next_tick, List.filled_by(client_count, id => machine.true_blame(ActorId(id))))
+    statuses.grow_to(next_tick, machine.threads.map(thread => thread.status))
     _ = machine.advance((thread, _) => {
       if workers.has(thread) or started == request_count { return [] }
       started += 1
@@ -76,11 +79,11 @@ fn run_at_random(seed: Int, cores: u32) -> (List<Event>, List<List<Blame>>) {
   }
 
   machine.stop()
-  (machine.take_events(), truth)
+  (machine.take_events(), truth, statuses)
 }
 
 test "the blame found from the events is what really held each request up" (seed: Int) {
-  (all, truth) = run_at_random(seed, each(1, 3))
+  (all, truth, _) = run_at_random(seed, each(1, 3))
   built = index_of_events(test_roster(), all)
   expect built.requests.size == request_count
 
@@ -91,8 +94,31 @@ test "the blame found from the events is what really held each request up" (seed
   }
 }
 
+test "a core's holder is the thread that really had it" (seed: Int) {
+  (all, truth, statuses) = run_at_random(seed, each(1, 2, 3))
+  built = index_of_events(test_roster(), all, core_holders: true)
+  var walker = Walker.new(built)
+  for request in built.requests {
+    for i, blame in blame_by_tick(built, walker.walk(built, request)) {
+      tick = request.begin + i
+      var expected = copy truth[tick][request.thread]
+      if expected.state is :waiting_for_core {
+        waiter = expected.chain[expected.chain.size - 1]
+        :run(core) = all.first_where(event => event.actor == waiter and event.tick > tick)?.change
+          else panic("the machine runs every thread that's ready")
+
+        // The machine never leaves a core idle while a thread waits.
+        holder = statuses[tick].find(:on_core(core)) else panic("the core was taken")
+        expected.core_wait = CoreWait { core, occupancy: Occupancy.taken_by(ActorId(holder)) }
+      }
+
+      expect blame == expected
+    }
+  }
+}
+
 test "a core runs one thread at a time" (seed: Int) {
-  (all, _) = run_at_random(seed, 2)
+  (all, _, _) = run_at_random(seed, 2)
   var occupants: List<ActorId?> = [none, none]
   for event in all {
     if event.change is :run(core) {

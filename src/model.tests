@@ -152,6 +152,11 @@ pub fn model_core_wait(all: [Event], thread: ActorId, tick: Int) -> CoreWait? {
   CoreWait { core, occupancy: model_occupancy(all, core, tick) }
 }
 
+pub fn model_blame_with_cores(all: [Event], thread: ActorId, tick: Int) -> Blame {
+  blame = model_blame(all, thread, tick)
+  Blame { ..blame, core_wait: model_core_wait(all, blame.chain[blame.chain.size - 1], tick) }
+}
+
 pub fn with_losses(all: [Event], seed: Int, percent: Int) -> List<Event> {
   var rng = random.stream(seed, 1)
   all.filter(_ => rng.below(100) >= percent)

@@ -1,29 +1,31 @@
 // Helpers that several modules' tests share.
-import ./critical_path { CriticalPath }
+import ./cores { CoreWait }
+import ./critical_path { CriticalPath, Piece }
 import ./events { ActorId, Event, Roster }
 import ./index { Index }
 import ./timeline { State }
 import ./trace_file
 import ./trace_text
 
-pub fn index_of(text: Str) -> Index {
+pub fn index_of(text: Str, core_holders: Bool = false) -> Index {
   file = trace_text.pack(text)
-  index.build(trace_file.open(file))
+  index.build(trace_file.open(file), core_holders)
 }
 
 // Who waited for whom at one tick, and what the last of them was doing.
-pub data Blame { chain: List<ActorId>, state: State }
+pub data Blame { chain: List<ActorId>, state: State, core_wait: CoreWait? = none }
 
 // Returns the blame for each tick of the path's pieces.
 pub fn blame_by_tick(built: Index, path: CriticalPath) -> List<Blame> {
   path.pieces.flat_map(piece => {
-    List.filled(piece.ticks(), Blame { chain: path.chain(built, piece), state: piece.state })
+    Piece { state, core_wait, .. } = piece
+    List.filled(piece.ticks(), Blame { chain: path.chain(built, piece), state, core_wait })
   })
 }
 
-pub fn index_of_events(roster: Roster, all: [Event]) -> Index {
+pub fn index_of_events(roster: Roster, all: [Event], core_holders: Bool = false) -> Index {
   var writer = trace_file.Writer.new(roster)
   for event in all { writer.add(event) }
   file = writer.finish()
-  index.build(trace_file.open(file))
+  index.build(trace_file.open(file), core_holders)
 }
