@@ -3,6 +3,7 @@
 part proofs/causes
 
 import ./blame { Blame, blame_at }
+import ./cores { Occupancy }
 import ./critical_path {
   CriticalPath, Piece, covers_exactly, ends_its_chain, is_path_for, names_only_declared,
   nearest_lock,
@@ -15,6 +16,7 @@ import ./timeline { State }
 pub type Cause =
   | own(State)                       // The request's own thread was in this state.
   | other(ActorId, State, ActorId?)  // This actor was, and the request waited through this lock.
+  | core(Occupancy, ActorId?)        // Any awaited core was taken or idle, behind this lock.
   | unknown
 
 // The threads of a pool, such as worker/1 and worker/2, are one group, as are locks or devices that
@@ -102,14 +104,24 @@ pub fn Groups.new(actors: [Actor]) -> Groups {
 
 pub fn Groups.cause_of(self, piece: Piece) -> Cause {
   // Unknown time is never credited to a cause, and known time never becomes unknown.
-  claim (result is :unknown) == (piece.state is :unknown)
+  claim (result is :unknown)
+    == (piece.state is :unknown or piece.core_wait?.occupancy is some(:unknown))
   claim if ends_its_chain(@actors, piece.link) { result == cause_of_piece(@actors, piece) }
 
   if piece.state is :unknown { return :unknown }
   link = piece.link
+  lock = link.lock.map(id => @firsts[id])
+  if piece.core_wait is some(wait) {
+    return match wait.occupancy {
+      :taken_by(holder) => :core(:taken_by(@firsts[holder]), lock)
+      :idle => :core(:idle, lock)
+      :unknown => :unknown
+    }
+  }
+
   if link.waiters == 0 { return :own(piece.state) }
   state = if piece.state is :serving(owner) { State.serving(@firsts[owner]) } else { piece.state }
-  :other(@firsts[link.actor], state, link.lock.map(lock => @firsts[lock]))
+  :other(@firsts[link.actor], state, lock)
 }
 
 // Returns the ticks that each cause took, in order of its first appearance.

@@ -2,6 +2,7 @@
 
 import unicode
 import ./causes { Cause, Groups, group_name }
+import ./cores { Occupancy }
 import ./critical_path { Piece, path_for }
 import ./events { Actor, ActorId, Kind }
 import ./index { Index, Request }
@@ -18,10 +19,13 @@ pub fn explain<E>(index: Index, request: Request, add: fn([u8]) fails E) {
   duration = request.duration()
   own_ticks = totals.get(:own(:running)) else 0
 
+  // The thread can't have run while it waited for a core, even if that core's holder is unknown.
+  may_have_run_longer = path.pieces.any(piece => piece.state is :unknown)
+
   add("Request {request.id} took {counted(duration, "tick")}, ")
   add("from {request.begin.with_commas()} to {request.end.with_commas()}. ")
   add("Its own thread, {index.actors[request.thread].name}, ran for ")
-  add("{if totals.has(:unknown) { "at least " } else { "" }}{own_ticks.with_commas()}.\n")
+  add("{if may_have_run_longer { "at least " } else { "" }}{own_ticks.with_commas()}.\n")
 
   if duration > 0 {
     width = max(duration.with_commas().size, "ticks".size)
@@ -76,6 +80,11 @@ fn piece_text(actors: [Actor], chain: [ActorId], piece: Piece) -> Text {
     if actor.kind == :lock { "lock {actor.name}" } else { actor.name }
   })
 
+  if piece.core_wait is some(wait) {
+    doing = occupancy_text(wait.occupancy, id => actors[id].name)
+    return "{names.join(" > ")} > core {wait.core}: {doing}"
+  }
+
   kind = actors[piece.link.actor].kind
   "{names.join(" > ")}: {state_text(kind, piece.state, id => actors[id].name)}"
 }
@@ -88,9 +97,24 @@ fn cause_text(actors: [Actor], cause: Cause) -> Text {
       actor = actors[subject]
       prefix = if actor.kind == :lock { "lock " } else { "" }
       doing = state_text(actor.kind, state, id => group_name(actors[id]))
-      suffix = if lock is some(id) { ", behind lock {group_name(actors[id])}" } else { "" }
-      "{prefix}{group_name(actor)}: {doing}{suffix}"
+      "{prefix}{group_name(actor)}: {doing}{lock_suffix(actors, lock)}"
     }
+    :core(occupancy, lock) => {
+      doing = occupancy_text(occupancy, id => group_name(actors[id]))
+      "a core: {doing}{lock_suffix(actors, lock)}"
+    }
+  }
+}
+
+fn lock_suffix(actors: [Actor], lock: ActorId?) -> Text {
+  if lock is some(id) { ", behind lock {group_name(actors[id])}" } else { "" }
+}
+
+fn occupancy_text(occupancy: Occupancy, name_of: fn(ActorId) -> Text) -> Text {
+  match occupancy {
+    :taken_by(holder) => "taken by {name_of(holder)}"
+    :idle => "idle"
+    :unknown => "unknown"
   }
 }
 

@@ -1,5 +1,8 @@
 import ./events { Event }
-import ./model { lock_ids, model_blame, random_events, random_roster, with_losses }
+import ./model {
+  lock_ids, model_blame, model_blame_with_cores, random_core_events, random_events, random_roster,
+  with_losses,
+}
 import ./ranking
 import ./samples { Blame, index_of, index_of_events }
 
@@ -9,8 +12,8 @@ fn explanation_of(built: Index, request: Request) -> Text {
   output.utf8_lossy()
 }
 
-fn explanation(text: Str) -> Text {
-  built = index_of(text)
+fn explanation(text: Str, core_holders: Bool = false) -> Text {
+  built = index_of(text, core_holders)
   explanation_of(built, built.requests[0])
 }
 
@@ -85,6 +88,14 @@ const printed_names: List<Text> = [
 ]
 
 fn model_doing(blame: Blame) -> Text {
+  if blame.core_wait is some(wait) {
+    return match wait.occupancy {
+      :taken_by(holder) => "taken by thread/{holder}"
+      :idle => "idle"
+      :unknown => "unknown"
+    }
+  }
+
   match blame.state {
     :running => "running"
     :waiting_for_core => "waiting for a core"
@@ -97,23 +108,38 @@ fn model_doing(blame: Blame) -> Text {
 }
 
 fn model_piece(blame: Blame) -> Text {
-  "{blame.chain.map(id => printed_names[id]).join(" > ")}: {model_doing(blame)}"
+  core = if blame.core_wait is some(wait) { " > core {wait.core}" } else { "" }
+  "{blame.chain.map(id => printed_names[id]).join(" > ")}{core}: {model_doing(blame)}"
 }
 
 fn model_cause(blame: Blame) -> Text {
-  if blame.state is :unknown { return "unknown" }
+  if model_doing(blame) == "unknown" { return "unknown" }
   last = blame.chain.size - 1
-  subject = if last == 0 { "own thread" } else { printed_names[blame.chain[last]].cut('/').0 }
+  subject = if blame.core_wait is not none {
+    "a core"
+  } else if last == 0 {
+    "own thread"
+  } else {
+    printed_names[blame.chain[last]].cut('/').0
+  }
+
   lock = if blame.chain[..last].any(id => lock_ids.has(id)) { ", behind lock lock" } else { "" }
   "{subject}: {model_doing(blame).cut('/').0}{lock}"
 }
 
 test "what's printed for each tick and each cause is what a plain model says" (seed: Int) {
-  all = with_losses(random_events(seed), seed, each(0, 10))
-  built = index_of_events(random_roster(), all)
+  core_holders = each(false, true)
+  whole = if core_holders { random_core_events(seed) } else { random_events(seed) }
+  all = with_losses(whole, seed, each(0, 10))
+  built = index_of_events(random_roster(), all, core_holders)
   for request in built.requests.filter(request => request.end > request.begin) {
     duration = request.end - request.begin
-    blames = List.filled_by(duration, i => model_blame(all, request.thread, request.begin + i))
+    blames = List.filled_by(duration, i => if core_holders {
+      model_blame_with_cores(all, request.thread, request.begin + i)
+    } else {
+      model_blame(all, request.thread, request.begin + i)
+    })
+
     text = explanation_of(built, request)
     paragraphs = text.split_text("\n\n").list()
 
@@ -127,6 +153,7 @@ test "what's printed for each tick and each cause is what a plain model says" (s
     var printed = List<Text>()
     for (after, ticks, piece) in rows_of(paragraphs[1]) {
       expect after == "{printed.size}"
+      if piece.contains(" > core ") { expect printed.last() != piece }
       printed.grow_by(ticks.to_int() else panic("ticks are a number"), piece)
     }
 
@@ -193,7 +220,7 @@ test "a trace with the largest ticks and losses is still explained and ranked" (
     Event { ..event, tick: event.tick * scale, serial: event.serial + lost }
   })
 
-  built = index_of_events(random_roster(), stretched)
+  built = index_of_events(random_roster(), stretched, core_holders: each(false, true))
   for request in built.requests {
     expect explanation_of(built, request)
       .starts_with("Request {request.id} took {(request.end - request.begin).with_commas()} tick")
@@ -203,4 +230,78 @@ test "a trace with the largest ticks and losses is still explained and ranked" (
   text = ranking_text(built, ranking.rank(built, :slowest(100)))
   expect text.starts_with("{slow} of {built.requests.size} request")
   expect text.contains("Events known to be missing: ")
+}
+
+test "waits that touch are one line only if they read the same, and one that ends in a stop stays" {
+  expect explanation(
+    """
+      thread a
+      thread worker
+      thread hog
+      0 a begin 1
+      0 a sleep
+      0 hog run 4294967295
+      0 worker alarm
+      3 worker run 4294967295
+      3 worker preempt
+      5 hog preempt
+      5 hog run 4294967295
+      7 worker run 4294967295
+      7 worker preempt
+      9 worker run 0
+      9 worker preempt
+      10 worker stop
+      10 a wake worker
+      10 a run 0
+      10 a end 1
+      10 a stop
+      10 hog stop
+      """,
+    core_holders: true,
+  ) == """
+    Request 1 took 10 ticks, from 0 to 10. Its own thread, a, ran for 0.
+
+    after  ticks  critical path
+        0      7  a > worker > core 4294967295: taken by hog
+        7      2  a > worker > core 0: idle
+        9      1  a > worker: waiting for a core
+
+    share  ticks  cause
+    70.0%      7  a core: taken by hog
+    20.0%      2  a core: idle
+    10.0%      1  worker: waiting for a core
+
+    """
+}
+
+test "a core's unknown ticks are one line whatever hid them, and don't change the first line" {
+  expect explanation(
+    """
+      thread a
+      thread b
+      thread c
+      0 a begin 1
+      0 a preempt
+      0 b run 0
+      0 c run 0
+      4 b sleep
+      4 c stop
+      9 a run 0
+      10 a end 1
+      10 a stop
+      10 b stop
+      """,
+    core_holders: true,
+  ) == """
+    Request 1 took 10 ticks, from 0 to 10. Its own thread, a, ran for 1.
+
+    after  ticks  critical path
+        0      9  a > core 0: unknown
+        9      1  a: running
+
+    share  ticks  cause
+    90.0%      9  unknown
+    10.0%      1  own thread: running
+
+    """
 }
