@@ -16,7 +16,7 @@ data Options { command: Command }
 
 type Command =
   // print the critical path of a request, or of the slowest one
-  | explain(trace: cli.FileOrDash, request: RequestId?)
+  | explain(trace: cli.FileOrDash, request: RequestId?, Detail)
   // rank the causes that slow requests share
   | rank(trace: cli.FileOrDash, Selection)
   // record a trace of a server on a simulated machine
@@ -26,9 +26,14 @@ type Command =
   // turn a text trace into a binary one
   | pack(text: cli.FileOrDash, Output)
 
+data Detail {
+  core_holders: Bool,  // say who had the core that a thread was waiting for
+}
+
 data Selection {
   slowest: ranking.Percent?,  // look at this share of the requests, and not the slowest 1%
   at_least: Tick?,            // or look at those that took this long
+  core_holders: Bool,         // say who had the core that a thread was waiting for
 } where slowest is none or at_least is none, "give --slowest or --at-least, but not both"
 
 data Simulation {
@@ -44,6 +49,7 @@ data Output {
 }
 
 Options is cli.Cli { command as "COMMAND" }
+Detail is cli.Cli
 
 Selection is cli.Cli {
   slowest as "--slowest PERCENT", at_least as "--at-least TICKS"
@@ -68,13 +74,13 @@ fn report_damage(pages: Int) -> u8 {
   complain(exit_damaged, "skipped {pages.with_noun("damaged page", "damaged pages")}")
 }
 
-fn load_index(source: cli.FileOrDash) -> Index {
+fn load_index(source: cli.FileOrDash, core_holders: Bool) -> Index {
   file = read_all(source)
-  index.build(trace_file.open(file))
+  index.build(trace_file.open(file), core_holders)
 }
 
-fn explain(source: cli.FileOrDash, id: RequestId?) -> u8 {
-  loaded = load_index(source)
+fn explain(source: cli.FileOrDash, id: RequestId?, detail: Detail) -> u8 {
+  loaded = load_index(source, detail.core_holders)
   request = (if id is some(wanted) { loaded.request(wanted) } else { loaded.slowest() }) catch e {
     _ = report_damage(loaded.losses.damaged_pages)  // The request may have been in one of them.
     fail e
@@ -91,7 +97,7 @@ fn rank(source: cli.FileOrDash, selection: Selection) -> u8 {
     :slowest(selection.slowest else default_slowest_percent)
   }
 
-  loaded = load_index(source)
+  loaded = load_index(source, selection.core_holders)
   text = report.ranking_text(loaded, ranking.rank(loaded, slowness))
   io.with_stdout(add => add(text))
   report_damage(loaded.losses.damaged_pages)
@@ -127,7 +133,7 @@ fn pack(source: cli.FileOrDash, out: Path) -> u8 {
 
 fn run(command: Command) -> u8 {
   match command {
-    :explain(source, id) => explain(source, id)
+    :explain(source, id, detail) => explain(source, id, detail)
     :rank(source, selection) => rank(source, selection)
     :simulate(options) => simulate(options)
     :dump(source) => dump(source)
