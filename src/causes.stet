@@ -3,7 +3,7 @@
 part proofs/causes
 
 import ./blame { Blame, blame_at }
-import ./cores { Occupancy }
+import ./cores { CoreWait, Occupancy }
 import ./critical_path {
   CriticalPath, Piece, covers_exactly, ends_its_chain, is_path_for, names_only_declared,
   nearest_lock,
@@ -102,16 +102,15 @@ pub fn Groups.new(actors: [Actor]) -> Groups {
   Groups { firsts, actors: proof_only(actors) }
 }
 
-pub fn Groups.cause_of(self, piece: Piece) -> Cause {
+pub fn Groups.cause_of(self, piece: Piece, core_wait: CoreWait?) -> Cause {
   // Unknown time is never credited to a cause, and known time never becomes unknown.
-  claim (result is :unknown)
-    == (piece.state is :unknown or piece.core_wait?.occupancy is some(:unknown))
+  claim (result is :unknown) == (piece.state is :unknown or core_wait?.occupancy is some(:unknown))
   claim if ends_its_chain(@actors, piece.link) { result == cause_of_piece(@actors, piece) }
 
   if piece.state is :unknown { return :unknown }
   link = piece.link
   lock = link.lock.map(id => @firsts[id])
-  if piece.core_wait is some(wait) {
+  if core_wait is some(wait) {
     return match wait.occupancy {
       :taken_by(holder) => :core(:taken_by(@firsts[holder]), lock)
       :idle => :core(:idle, lock)
@@ -149,7 +148,7 @@ pub fn Groups.tally(self, path: CriticalPath) -> Map<Cause, Int> {
     invariant if has_sound_pieces(@actors, path) { are_totals(totals, @actors, path, done) }
     invariant every _, ticks in totals { done > 0 and 0 <= ticks <= path.pieces[done - 1].to }
 
-    totals.get_or_insert(@cause_of(piece), 0) += piece.ticks()
+    totals.get_or_insert(@cause_of(piece, path.core_wait(done)), 0) += piece.ticks()
   }
 
   totals

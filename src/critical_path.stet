@@ -19,13 +19,19 @@ pub data Link {
   chain: ProofOnly<List<ActorId>>,  // Its waiters, and then its own actor.
 }
 
-// From the tick `from` up to `to`, the chain ended at `link`, whose actor was in this state. If
-// that's a wait for a core that was followed, `core_wait` says who had the core.
-pub data Piece { from: Tick, to: Tick, link: Link, state: State, core_wait: CoreWait? = none }
+// From the tick `from` up to `to`, the chain ended at `link`, whose actor was in this state.
+pub data Piece { from: Tick, to: Tick, link: Link, state: State }
 
 pub fn Piece.ticks(self) -> Int { @to - @from }
 
-pub type CriticalPath { pub readonly thread: ActorId, pub readonly pieces: List<Piece> }
+pub type CriticalPath {
+  pub readonly thread: ActorId,
+  pub readonly pieces: List<Piece>,
+  core_waits: List<CoreWait?> = [],  // One for each piece, but only if the index has cores.
+}
+
+// If the piece at this position is a wait that was followed to its core, returns who had the core.
+pub fn CriticalPath.core_wait(self, at: Int) -> CoreWait? { try @core_waits.get(at) }
 
 // Returns who waited for whom during a piece, beginning with the request's own thread.
 pub fn CriticalPath.chain(self, index: Index, piece: Piece) -> List<ActorId> {
@@ -142,29 +148,35 @@ pub fn Walker.walk(edit self, index: Index, request: Request) -> CriticalPath {
 
   path = @follow_wakeups(index, request)
   cores = index.cores else return path
-  var pieces = List<Piece>()
+  var divided = CriticalPath { thread: path.thread, pieces: [] }
   for piece in path.pieces {
     if piece.state is :waiting_for_core {
-      divide_wait(edit pieces, cores, piece)
+      divided.add_wait(cores, piece)
     } else {
-      pieces.push(piece)
+      divided.add(piece, none)
     }
   }
 
-  CriticalPath { thread: path.thread, pieces }
+  divided
+}
+
+fn CriticalPath.add(edit self, piece: Piece, core_wait: CoreWait?) {
+  @pieces.push(piece)
+  @core_waits.push(core_wait)
 }
 
 // Adds the parts of a wait for a core. Two waits that touch are already one piece if they have the
 // same chain, so only parts of this piece can need joining.
-fn divide_wait(edit pieces: List<Piece>, cores: Cores, whole: Piece) {
+fn CriticalPath.add_wait(edit self, cores: Cores, whole: Piece) {
   var from = whole.from
   while from < whole.to {
     (core_wait, end) = cores.wait_at(whole.link.actor, from)
     to = min(end, whole.to)
-    if from > whole.from and pieces[pieces.size - 1].core_wait == core_wait {
-      pieces[pieces.size - 1].to = to
+    last = @pieces.size - 1
+    if from > whole.from and @core_waits[last] == core_wait {
+      @pieces[last].to = to
     } else {
-      pieces.push(Piece { ..whole, from, to, core_wait })
+      @add(Piece { ..whole, from, to }, core_wait)
     }
 
     from = to

@@ -1,6 +1,6 @@
 // Helpers that several modules' tests share.
 import ./cores { CoreWait }
-import ./critical_path { CriticalPath, Piece }
+import ./critical_path { CriticalPath }
 import ./events { ActorId, Event, Roster }
 import ./index { Index }
 import ./timeline { State }
@@ -17,10 +17,17 @@ pub data Blame { chain: List<ActorId>, state: State, core_wait: CoreWait? = none
 
 // Returns the blame for each tick of the path's pieces.
 pub fn blame_by_tick(built: Index, path: CriticalPath) -> List<Blame> {
-  path.pieces.flat_map(piece => {
-    Piece { state, core_wait, .. } = piece
-    List.filled(piece.ticks(), Blame { chain: path.chain(built, piece), state, core_wait })
-  })
+  var blames = List<Blame>()
+  for at, piece in path.pieces {
+    chain = path.chain(built, piece)
+    blames.grow_by(piece.ticks(), Blame {
+      chain,
+      state: piece.state,
+      core_wait: path.core_wait(at),
+    })
+  }
+
+  blames
 }
 
 pub fn index_of_events(roster: Roster, all: [Event], core_holders: Bool = false) -> Index {
