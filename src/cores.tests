@@ -1,5 +1,6 @@
 import ./model {
-  model_core_wait, model_occupancy, random_core_events, random_roster, thread_count, with_losses,
+  model_core_wait, model_held_core, model_occupancy, random_core_events, random_roster,
+  thread_count, with_losses,
 }
 import ./trace_file
 import ./trace_text
@@ -87,6 +88,25 @@ test "every core and every wait matches a plain model, for as long as it's said 
     for tick in 0..end {
       if model_core_wait(all, ActorId(thread), tick) is some(wait) {
         expect cores.wait_at(ActorId(thread), tick).0 == wait
+      }
+    }
+  }
+}
+
+test "losing events makes a core unknown, or leaves one of its holders" (seed: Int) {
+  all = random_core_events(seed)
+  actors = random_roster().actors
+  (whole, lossy) = (cores_of(actors, all), cores_of(actors, with_losses(all, seed, each(3, 30))))
+  for core in [0, 1, u32.max_value()] {
+    for tick in 0..=all[all.size - 1].tick {
+      truth = whole.occupancy_at(core, tick).0
+      match lossy.occupancy_at(core, tick).0 {
+        :taken_by(holder) => {
+          expect model_held_core(all, holder, tick) == core
+          expect truth == :taken_by(holder) or truth is :unknown
+        }
+        :idle => { expect truth is :idle }
+        :unknown => {}
       }
     }
   }

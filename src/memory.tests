@@ -74,12 +74,44 @@ test "whatever its shape, a trace is explained and ranked in 50 times its size" 
   }
 
   file = trace_text.pack(shape.text())
+  core_holders = each(false, true)
   text = tasks.isolated(limits: tasks.Limits { memory: (256 << 10) + 50 * file.size }, () => {
-    built = index.build(trace_file.open(file))
+    built = index.build(trace_file.open(file), core_holders)
     report.explain(built, built.slowest(), _ => {})
     report.ranking_text(built, ranking.rank(built, :slowest(100)))
   })
 
   count = (shape.slow * (shape.quick + 1)).with_commas()
   expect text.starts_with("{count} of {count} request")
+}
+
+// In each round, `main` waits for another core. One of the hogs holds it for a tick, then it's
+// unknown for a tick since `flaky` loses an event, and then it's idle.
+fn rounds_text(rounds: Int, hogs: Int) -> Text {
+  var text = "thread main\nthread flaky\n"
+  for hog in 0..hogs { text.add("thread hog/{hog}\n") }
+  text.add("0 main begin 1\n")
+  for round in 0..rounds {
+    (now, hog, core) = (3 * round, "hog/{round % hogs}", round * 1_000_000)
+    text.add("{now} main preempt\n{now} {hog} alarm\n{now} {hog} run {core}\n")
+    text.add("{now + 1} {hog} sleep\n{now + 1} flaky alarm\n")
+    text.add("{now + 2} flaky lost 1\n{now + 2} flaky sleep\n{now + 3} main run {core}\n")
+  }
+
+  text + "{3 * rounds} main end 1\n{3 * rounds} stop"
+}
+
+test "however many cores, threads and losses it has, a trace's cores take 50 times its size" {
+  file = trace_text.pack(rounds_text(4000, hogs: each(1, 4000)))
+  text = tasks.isolated(limits: tasks.Limits { memory: (256 << 10) + 50 * file.size }, () => {
+    built = index.build(trace_file.open(file), core_holders: true)
+    report.explain(built, built.slowest(), _ => {})
+    report.ranking_text(built, ranking.rank(built, :slowest(100)))
+  })
+
+  expect text.contains("""
+    33.3%         1  4,000         1  a core: taken by hog
+    33.3%         1  4,000         1  unknown
+    33.3%         1  4,000         1  a core: idle
+    """)
 }

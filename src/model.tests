@@ -109,7 +109,7 @@ pub fn random_core_events(seed: Int) -> List<Event> {
   all
 }
 
-fn model_held_core(all: [Event], thread: ActorId, tick: Int) -> u32? {
+pub fn model_held_core(all: [Event], thread: ActorId, tick: Int) -> u32? {
   if model_state(all, thread, tick) is not :running { return none }
   own = all.filter(event => event.actor == thread and event.tick <= tick)
   since_run = own[(try own.find_last_where(event => event.change is :run(_)))..]

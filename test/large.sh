@@ -27,3 +27,24 @@ awk -v n=200000 'BEGIN {
 }' | "$PROGRAM" pack - -o chain
 "$PROGRAM" explain chain | grep -q 't/199998 > t/199999: asleep on a timer$'
 "$PROGRAM" rank chain | grep -q '^100.0% .* t: asleep on a timer$'
+
+# On one core, the batch job is named, and the option divides up just the waits for a core.
+"$PROGRAM" simulate -o trace --requests 1000000 --cores 1
+"$PROGRAM" rank trace > plain
+"$PROGRAM" rank trace --core-holders > holders
+grep 'a core: ' holders | head -n 1 | grep -q 'a core: taken by batch$'
+test "$(grep -c -e 'waiting for a core' -e 'a core: idle' -e unknown holders)" = 0
+test "$(grep -v 'a core' plain | tr -s ' ')" = "$(grep -v 'a core' holders | tr -s ' ')"
+core_ticks() { tr -d , < "$1" | awk '/a core/ { ticks += $3 } END { printf "%.0f", ticks }'; }
+test "$(core_ticks plain)" = "$(core_ticks holders)"
+
+# Each of 200,000 threads holds core 0 throughout, and so over 200,000 short holds by another.
+awk -v n=200000 'BEGIN {
+  print "thread waiter\nthread short"
+  for (i = 0; i < n; i++) print "thread t/" i
+  print "0 waiter begin 1\n0 waiter preempt"
+  for (i = 0; i < n; i++) print "0 t/" i " run 0"
+  for (i = 0; i < n; i++) print 2 * i " short run 0\n" 2 * i + 1 " short preempt"
+  print 2 * n " waiter run 0\n" 2 * n " waiter end 1\n" 2 * n " stop"
+}' | "$PROGRAM" pack - -o crowd
+"$PROGRAM" explain crowd --core-holders | grep -q ' 400,000  waiter > core 0: unknown$'
