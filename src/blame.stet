@@ -1,6 +1,7 @@
 // The rule for who's to blame, one tick at a time and straight from the events. It's only for
 // claims.
 
+import ./cores { CoreWait, recorded_wait }
 import ./events { ActorId, events_of }
 import ./index { Index }
 import ./timeline { State, recorded_state }
@@ -20,6 +21,15 @@ pub spec data Blame { chain: List<ActorId>, state: State }
 
 pub spec fn blame_at(index: Index, thread: ActorId, tick: Int) -> Blame {
   follow(index, [thread], tick)
+}
+
+// If the index has cores and the chain ends in a wait for one, which core that was and who had it.
+pub spec fn core_wait_at(index: Index, thread: ActorId, tick: Int) -> CoreWait? {
+  opaque
+
+  found = blame_at(index, thread, tick)
+  if index.cores is none or found.state is not :waiting_for_core { return none }
+  recorded_wait(index.actors, index.events, try found.chain.last(), tick)
 }
 
 // Follows the waits onward from the end of a chain, until one of them leads back into it.

@@ -2,11 +2,11 @@
 
 part proofs/causes
 
-import ./blame { Blame, blame_at }
+import ./blame { Blame, blame_at, core_wait_at }
 import ./cores { CoreWait, Occupancy }
 import ./critical_path {
-  CriticalPath, Piece, covers_exactly, ends_its_chain, is_path_for, names_only_declared,
-  nearest_lock,
+  CriticalPath, Piece, covers_exactly, ends_its_chain, is_path_for, names_declared_holder,
+  names_only_declared, nearest_lock,
 }
 import ./events { Actor, ActorId, Kind, max_actors }
 import ./index { Index, Request }
@@ -32,16 +32,22 @@ pub spec fn first_of_group(actors: [Actor], id: ActorId) -> ActorId {
   ActorId.of(actors.find_where(other => are_grouped(other, actor)) else id) else id
 }
 
-// The cause of a tick that has this blame. This is the rule, for claims to use.
-pub spec fn cause_for(actors: [Actor], blame: Blame) -> Cause {
+// The cause of a tick that has this blame and core wait. This is the rule, for claims to use.
+pub spec fn cause_for(actors: [Actor], blame: Blame, core_wait: CoreWait?) -> Cause {
   if blame.state is :unknown { return :unknown }
-  if blame.chain.size <= 1 { return :own(blame.state) }
 
-  last = blame.chain.size - 1
+  last = max(blame.chain.size - 1, 0)
   lock: ActorId? = if nearest_lock(actors, blame.chain[..last]) is some(id) {
     first_of_group(actors, id)
   } else {
     none
+  }
+
+  match core_wait?.occupancy {
+    some(:taken_by(holder)) => return :core(:taken_by(first_of_group(actors, holder)), lock)
+    some(:idle) => return :core(:idle, lock)
+    some(:unknown) => return :unknown
+    none => if last == 0 { return :own(blame.state) }
   }
 
   state = if blame.state is :serving(owner) {
@@ -53,13 +59,16 @@ pub spec fn cause_for(actors: [Actor], blame: Blame) -> Cause {
   :other(first_of_group(actors, blame.chain[last]), state, lock)
 }
 
+pub spec fn cause_at(index: Index, thread: ActorId, tick: Int) -> Cause {
+  cause_for(index.actors, blame_at(index, thread, tick), core_wait_at(index, thread, tick))
+}
+
 // How many of a request's ticks the events put down to this cause.
 pub spec fn ticks_due_to(cause: Cause, index: Index, request: Request) -> Int {
   claim 0 <= result <= request.end - request.begin
 
-  range_list(request.begin, request.end).count(tick => {
-    cause_for(index.actors, blame_at(index, request.thread, tick)) == cause
-  })
+  range_list(request.begin, request.end)
+    .count(tick => cause_at(index, request.thread, tick) == cause)
 }
 
 // Whether the totals have just the causes that delayed the request, each with its own ticks.
@@ -105,7 +114,9 @@ pub fn Groups.new(actors: [Actor]) -> Groups {
 pub fn Groups.cause_of(self, piece: Piece, core_wait: CoreWait?) -> Cause {
   // Unknown time is never credited to a cause, and known time never becomes unknown.
   claim (result is :unknown) == (piece.state is :unknown or core_wait?.occupancy is some(:unknown))
-  claim if ends_its_chain(@actors, piece.link) { result == cause_of_piece(@actors, piece) }
+  claim if ends_its_chain(@actors, piece.link) {
+    result == cause_of_piece(@actors, piece, core_wait)
+  }
 
   if piece.state is :unknown { return :unknown }
   link = piece.link
@@ -126,6 +137,10 @@ pub fn Groups.cause_of(self, piece: Piece, core_wait: CoreWait?) -> Cause {
 // Returns the ticks that each cause took, in order of its first appearance.
 pub fn Groups.tally(self, path: CriticalPath) -> Map<Cause, Int> {
   proved require every piece in path.pieces { names_only_declared(piece, @actors.size) }
+  proved require every at in 0..path.pieces.size {
+    names_declared_holder(path.core_wait(at), @actors.size)
+  }
+
   proved require path.pieces.is_empty()
     or covers_exactly(path.pieces, path.pieces[0].from, path.pieces[path.pieces.size - 1].to)
 

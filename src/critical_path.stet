@@ -4,8 +4,10 @@
 // sleep. A lock passes it on to whoever held the lock at each tick, which needn't be the last
 // holder. If the index has cores, a wait for one is then divided among those who held it.
 
-import ./blame { blame_at, follow, following_adds_waits, includes, state_at }
-import ./cores { CoreWait, Cores }
+part proofs/critical_path
+
+import ./blame { blame_at, core_wait_at, follow, following_adds_waits, includes, state_at }
+import ./cores { CoreWait, Cores, tracks_give_wait }
 import ./events { Actor, ActorId, Tick }
 import ./index { Index, Request }
 import ./timeline { State }
@@ -98,12 +100,28 @@ pub spec fn names_only_declared(piece: Piece, actor_count: Int) -> Bool {
     and if piece.state is :serving(owner) { owner < actor_count }
 }
 
-pub spec fn is_path_for(path: CriticalPath, index: Index, request: Request) -> Bool {
+spec fn has_pieces_for(path: CriticalPath, index: Index, request: Request) -> Bool {
   path.thread == request.thread
     and covers_exactly(path.pieces, request.begin, request.end)
     and (every piece in path.pieces { is_blamed_rightly(index, request.thread, piece) })
     and (every piece in path.pieces { ends_its_chain(index.actors, piece.link) })
     and (every piece in path.pieces { names_only_declared(piece, index.actors.size) })
+}
+
+// Whether the events give this core and occupancy, or none, to each one of the piece's ticks.
+pub spec fn has_core_wait(index: Index, thread: ActorId, piece: Piece, wait: CoreWait?) -> Bool {
+  (every tick in piece.from..piece.to { core_wait_at(index, thread, tick) == wait })
+    and names_declared_holder(wait, index.actors.size)
+}
+
+pub spec fn names_declared_holder(wait: CoreWait?, actor_count: Int) -> Bool {
+  if wait?.occupancy is some(:taken_by(holder)) { holder < actor_count }
+}
+
+pub spec fn is_path_for(path: CriticalPath, index: Index, request: Request) -> Bool {
+  has_pieces_for(path, index, request) and every at, piece in path.pieces {
+    has_core_wait(index, request.thread, piece, path.core_wait(at))
+  }
 }
 
 // A link whose actor takes the blame back to the tick `floor`, and the span that the walk has
@@ -147,13 +165,24 @@ pub fn Walker.walk(edit self, index: Index, request: Request) -> CriticalPath {
   claim every piece in result.pieces { piece.state is not :waiting_for(_) }
 
   path = @follow_wakeups(index, request)
+  proof only_core_waits_divide(index, request, path)
   cores = index.cores else return path
   var divided = CriticalPath { thread: path.thread, pieces: [] }
-  for piece in path.pieces {
+  for done, piece in path.pieces {
+    invariant is_divided_up_to(
+      divided,
+      index,
+      request,
+      path.pieces.get(done - 1)?.to else request.begin,
+    )
+
+    spec before = divided
     if piece.state is :waiting_for_core {
       divided.add_wait(cores, piece)
+      proof parts_continue_path(before, divided, index, request, cores, piece)
     } else {
       divided.add(piece, none)
+      proof piece_continues_path(before, divided, index, request, piece)
     }
   }
 
@@ -168,8 +197,18 @@ fn CriticalPath.add(edit self, piece: Piece, core_wait: CoreWait?) {
 // Adds the parts of a wait for a core. Two waits that touch are already one piece if they have the
 // same chain, so only parts of this piece can need joining.
 fn CriticalPath.add_wait(edit self, cores: Cores, whole: Piece) {
+  proved require whole.link.actor < cores.actor_count() and whole.from < whole.to
+  proved require @core_waits.size == @pieces.size
+
+  claim never panics
+  claim terminates
+  claim adds_parts(old self, self, cores, whole, whole.to)
+
   var from = whole.from
   while from < whole.to {
+    decreases whole.to - from
+    invariant whole.from <= from <= whole.to and adds_parts(old self, self, cores, whole, from)
+
     (core_wait, end) = cores.wait_at(whole.link.actor, from)
     to = min(end, whole.to)
     last = @pieces.size - 1
@@ -189,7 +228,7 @@ fn Walker.follow_wakeups(edit self, index: Index, request: Request) -> CriticalP
   claim never panics
   claim terminates
   claim @suits(index)
-  claim is_path_for(result, index, request)
+  claim has_pieces_for(result, index, request) and result.core_waits.is_empty()
 
   // Nobody is blamed for merely waiting: the chain is followed to its end.
   claim every piece in result.pieces { piece.state is not :waiting_for(_) }

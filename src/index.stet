@@ -71,6 +71,7 @@ pub type Index {
   claim @timelines.size == @actors.size and every id, line in @timelines {
     agrees_with(line.spans, Int.max_value(), @actors[id].kind, events_of(@events, id))
   }
+  claim if @cores is some(tracked) { tracked.agrees_with(@actors, @events) }
   claim are_requests_of(@requests, @events)
   claim every request in @requests { request.thread < @actors.size }
 
@@ -115,6 +116,7 @@ pub fn build(trace: Trace, core_holders: Bool = false) -> Index {
   claim never panics
   claim terminates
   claim if succeeds { result.actors == trace.roster.actors }
+  claim if succeeds { (result.cores is not none) == core_holders }
 
   actors = trace.roster.actors
   var builders = actors.map(actor => Builder.new(actor.kind)), marks = List<Mark>()
@@ -128,6 +130,10 @@ pub fn build(trace: Trace, core_holders: Bool = false) -> Index {
     }
 
     invariant marks == marks_in(reader.checker.admitted)
+    invariant (tracker is not none) == core_holders
+    invariant if tracker is some(active) {
+      active.actors == actors and active.events == reader.checker.admitted
+    }
 
     builders[event.actor].add(event)
     if edit tracker is some(active) { active.add(event) }

@@ -150,6 +150,8 @@ pub fn Builder.finish(take self) -> Timeline {
 
 // Returns an actor's state from its previous event, if there's one, up to the next.
 pub fn state_before(kind: Kind, previous: Event?, next: Event) -> State {
+  claim result == state_up_to(kind, previous, next)
+
   if next.serial != (previous?.serial else -1) + 1 { return :unknown }
   phase = if previous is some(last) { phase_after(last.change) } else { first_phase(kind) }
   state_between(kind, phase, next.change)

@@ -6,14 +6,18 @@ spec fn has_sound_pieces(actors: [Actor], path: CriticalPath) -> Bool {
   every piece in path.pieces { ends_its_chain(actors, piece.link) and piece.from < piece.to }
 }
 
-spec fn cause_of_piece(actors: [Actor], piece: Piece) -> Cause {
-  cause_for(actors, Blame { chain: piece.link.chain, state: piece.state })
+spec fn cause_of_piece(actors: [Actor], piece: Piece, core_wait: CoreWait?) -> Cause {
+  cause_for(actors, Blame { chain: piece.link.chain, state: piece.state }, core_wait)
 }
 
 spec fn ticks_of_pieces(cause: Cause, actors: [Actor], path: CriticalPath, count: Int) -> Int {
   piece = path.pieces.get(count - 1) else return 0
   ticks_of_pieces(cause, actors, path, count - 1)
-    + if cause_of_piece(actors, piece) == cause { piece.to - piece.from } else { 0 }
+    + if cause_of_piece(actors, piece, path.core_wait(count - 1)) == cause {
+      piece.to - piece.from
+    } else {
+      0
+    }
 }
 
 spec fn are_totals(
@@ -31,8 +35,7 @@ spec fn are_totals(
 }
 
 spec fn ticks_between(cause: Cause, index: Index, thread: ActorId, from: Int, to: Int) -> Int {
-  range_list(from, to)
-    .count(tick => cause_for(index.actors, blame_at(index, thread, tick)) == cause)
+  range_list(from, to).count(tick => cause_at(index, thread, tick) == cause)
 }
 
 proof fn one_more_piece(
@@ -45,9 +48,7 @@ proof fn one_more_piece(
   found: Cause,
 ) {
   require begin <= from <= to
-  require every tick in from..to {
-    cause_for(index.actors, blame_at(index, thread, tick)) == found
-  }
+  require every tick in from..to { cause_at(index, thread, tick) == found }
 
   claim ticks_between(cause, index, thread, begin, to)
     == ticks_between(cause, index, thread, begin, from) + if found == cause { to - from } else { 0 }
@@ -75,7 +76,7 @@ proof fn pieces_count_ticks(
       request.begin,
       piece.from,
       piece.to,
-      cause_of_piece(index.actors, piece),
+      cause_of_piece(index.actors, piece, path.core_wait(count - 1)),
     )
   }
 }

@@ -1,0 +1,144 @@
+// Why a path is still right once its waits for a core are divided.
+
+part of critical_path
+
+// Whether the piece could be in a path for this thread, with this core wait.
+spec fn is_sound(index: Index, thread: ActorId, piece: Piece, wait: CoreWait?) -> Bool {
+  is_blamed_rightly(index, thread, piece)
+    and ends_its_chain(index.actors, piece.link)
+    and names_only_declared(piece, index.actors.size)
+    and piece.state is not :waiting_for(_)
+    and has_core_wait(index, thread, piece, wait)
+}
+
+spec fn is_divided_up_to(path: CriticalPath, index: Index, request: Request, end: Int) -> Bool {
+  path.thread == request.thread
+    and path.core_waits.size == path.pieces.size
+    and covers_exactly(path.pieces, request.begin, end)
+    and every at, piece in path.pieces {
+      is_sound(index, request.thread, piece, path.core_waits[at])
+    }
+}
+
+spec fn is_part(piece: Piece, wait: CoreWait?, cores: Cores, whole: Piece, end: Int) -> Bool {
+  whole.from <= piece.from < piece.to <= end
+    and identical(piece.link, whole.link)
+    and piece.state == whole.state
+    and every tick in piece.from..piece.to { cores.tracked_wait(whole.link.actor, tick) == wait }
+}
+
+// Whether `after` is `before` and then the parts of `whole`, as far as the tick `end`.
+spec fn adds_parts(
+  before: CriticalPath,
+  after: CriticalPath,
+  cores: Cores,
+  whole: Piece,
+  end: Int,
+) -> Bool {
+  (kept, size) = (before.pieces.size, after.pieces.size)
+  after.thread == before.thread
+    and before.core_waits.size == kept <= size
+    and after.core_waits.size == size
+    and (every at in 0..kept {
+      identical(after.pieces[at], before.pieces[at])
+        and after.core_waits[at] == before.core_waits[at]
+    })
+    and (every at in kept..size {
+      is_part(after.pieces[at], after.core_waits[at], cores, whole, end)
+    })
+    and (every at in kept + 1..size { after.pieces[at - 1].to == after.pieces[at].from })
+    and if size == kept {
+      end == whole.from
+    } else {
+      after.pieces[kept].from == whole.from and after.pieces[size - 1].to == end
+    }
+}
+
+proof fn only_core_waits_divide(index: Index, request: Request, path: CriticalPath) {
+  require has_pieces_for(path, index, request)
+
+  claim every piece in path.pieces {
+    if index.cores is none or piece.state is not :waiting_for_core {
+      has_core_wait(index, request.thread, piece, none)
+    }
+  }
+}
+
+proof fn tick_has_tracked_wait(
+  index: Index,
+  thread: ActorId,
+  cores: Cores,
+  whole: Piece,
+  tick: Tick,
+) {
+  require index.cores is some(tracked) and identical(tracked, cores)
+  require is_blamed_rightly(index, thread, whole) and ends_its_chain(index.actors, whole.link)
+  require whole.state is :waiting_for_core and whole.from <= tick < whole.to
+
+  spec wait = cores.tracked_wait(whole.link.actor, tick)
+  claim core_wait_at(index, thread, tick) == wait and names_declared_holder(wait, index.actors.size)
+
+  following_adds_waits(index, [thread], tick)
+  prove state_at(index, whole.link.actor, tick) is :waiting_for_core
+  tracks_give_wait(cores, index.actors, index.events, whole.link.actor, tick)
+}
+
+proof fn part_is_sound(
+  index: Index,
+  thread: ActorId,
+  cores: Cores,
+  whole: Piece,
+  piece: Piece,
+  wait: CoreWait?,
+) {
+  require index.cores is some(tracked) and identical(tracked, cores)
+  require is_blamed_rightly(index, thread, whole) and ends_its_chain(index.actors, whole.link)
+  require names_only_declared(whole, index.actors.size) and whole.state is :waiting_for_core
+  require is_part(piece, wait, cores, whole, whole.to)
+
+  claim is_sound(index, thread, piece, wait)
+
+  tick_has_tracked_wait(index, thread, cores, whole, piece.from)
+  prove every tick in piece.from..piece.to { core_wait_at(index, thread, tick) == wait } by {
+    tick_has_tracked_wait(index, thread, cores, whole, tick)
+  }
+}
+
+proof fn parts_continue_path(
+  before: CriticalPath,
+  after: CriticalPath,
+  index: Index,
+  request: Request,
+  cores: Cores,
+  whole: Piece,
+) {
+  require index.cores is some(tracked) and identical(tracked, cores)
+  require is_blamed_rightly(index, request.thread, whole)
+    and ends_its_chain(index.actors, whole.link)
+  require names_only_declared(whole, index.actors.size) and whole.state is :waiting_for_core
+  require is_divided_up_to(before, index, request, whole.from) and whole.from < whole.to
+  require adds_parts(before, after, cores, whole, whole.to)
+
+  claim is_divided_up_to(after, index, request, whole.to)
+
+  prove every at in before.pieces.size..after.pieces.size {
+    is_sound(index, request.thread, after.pieces[at], after.core_waits[at])
+  } by {
+    part_is_sound(index, request.thread, cores, whole, after.pieces[at], after.core_waits[at])
+  }
+}
+
+proof fn piece_continues_path(
+  before: CriticalPath,
+  after: CriticalPath,
+  index: Index,
+  request: Request,
+  piece: Piece,
+) {
+  require is_divided_up_to(before, index, request, piece.from) and piece.from < piece.to
+  require is_sound(index, request.thread, piece, none) and after.thread == before.thread
+  require identical(after.pieces[..], before.pieces + [piece])
+    and after.core_waits == before.core_waits + [none]
+
+  claim is_divided_up_to(after, index, request, piece.to)
+}
