@@ -1,14 +1,19 @@
 // What must never happen to someone who reads a critical path or a ranking. The code is proved to
 // follow its rules, such as the one in blame.stet, and these claims check those rules in turn.
 
-part proofs/promises
+part proofs/core_promises, proofs/promises
 
 import ./blame {
-  blame_at, chain_uses_up_actors, count_outside, follow, following_adds_waits, state_at,
+  blame_at, chain_uses_up_actors, core_wait_at, count_outside, follow, following_adds_waits,
+  state_at,
 }
 import ./causes { Cause, ticks_due_to }
+import ./cores {
+  CoreWait, Role, core_after, could_hold, holds, occupancy_counts_holders, recorded_occupancy,
+  role_at, role_up_to,
+}
 import ./critical_path { path_for }
-import ./events { ActorId, Change, Event, events_of }
+import ./events { ActorId, Change, Event, are_in_order, events_of }
 import ./index { Index, Request, events_for }
 import ./ranking {
   Percent, Ranking, Slowness, Standing, at_least, is_earned, rank, votes_for, whole_vote,
@@ -144,6 +149,109 @@ pub proof fn losses_never_move_request(whole: Index, lossy: Index, truth: Reques
 
   prove every event in events_for(lossy.events, found.id) {
     events_for(whole.events, found.id).has(event)
+  }
+}
+
+// Whether the thread is running after a `run` on this core, with only begins and ends since, and
+// none missing.
+pub spec fn is_on_core(index: Index, thread: ActorId, core: u32, tick: Int) -> Bool {
+  own = events_of(index.events, thread)
+  state_at(index, thread, tick) is :running and any start in 0..own.size {
+    own[start].change == :run(core) and own[start].tick <= tick and every i in start + 1..own.size {
+      own[i].tick > tick
+        or (own[i].change is :begin(_) | :end(_) and own[i].serial == own[i - 1].serial + 1)
+    }
+  }
+}
+
+// Whether the waiter got this core next, a holder that's named was on it, and a core that's called
+// idle had no thread that was hidden, or that was running anywhere but on another core.
+pub spec fn is_borne_out(index: Index, waiter: ActorId, wait: CoreWait, tick: Int) -> Bool {
+  next_event(events_of(index.events, waiter), tick)?.change == Change.run(wait.core)
+    and match wait.occupancy {
+      :taken_by(holder) => is_on_core(index, holder, wait.core, tick)
+      :idle => every id: ActorId {
+        index.actors.get(id)?.kind != :thread or is_elsewhere(index, id, wait.core, tick)
+      }
+      :unknown => true
+    }
+}
+
+pub spec fn is_elsewhere(index: Index, thread: ActorId, core: u32, tick: Int) -> Bool {
+  not is_hidden(index, thread, tick)
+    and if state_at(index, thread, tick) is :running {
+      any other: u32 { other != core and is_on_core(index, thread, other, tick) }
+    }
+}
+
+// No thread is blamed for a core that it wasn't on, and no core is called idle on a guess.
+pub proof fn events_bear_out_cores(index: Index, request: Request) {
+  require index.requests.has(request)
+
+  spec path = path_for(index, request)
+  claim every at, piece in path.pieces {
+    every tick in piece.from..piece.to {
+      if path.core_wait(at) is some(wait) { is_borne_out(index, piece.link.actor, wait, tick) }
+    }
+  } by {
+    core_wait_is_borne_out(index, request.thread, tick)
+  }
+}
+
+// Following the cores changes no tick's chain or state, and only a wait for a core gets one.
+pub proof fn cores_only_divide_waits(plain: Index, detailed: Index, request: Request) {
+  require plain.requests.has(request) and detailed.requests.has(request)
+  require detailed.actors == plain.actors and detailed.events == plain.events
+
+  spec plain_path = path_for(plain, request)
+  spec path = path_for(detailed, request)
+  claim every piece in path.pieces {
+    every plain_piece in plain_path.pieces {
+      if max(piece.from, plain_piece.from) < min(piece.to, plain_piece.to) {
+        piece.state == plain_piece.state and piece.link.chain == plain_piece.link.chain
+      }
+    }
+  } by {
+    blame_is_the_same(plain, detailed, [request.thread], max(piece.from, plain_piece.from))
+  }
+
+  claim every at, piece in path.pieces {
+    path.core_wait(at) is none or (detailed.cores is not none and piece.state is :waiting_for_core)
+  } by {
+    prove core_wait_at(detailed, request.thread, piece.from) == path.core_wait(at)
+  }
+}
+
+// Whether what's found with fewer events is the truth or unknown, or names one of two holders.
+pub spec fn is_left_of(found: CoreWait, truth: CoreWait, whole: Index, tick: Int) -> Bool {
+  found.core == truth.core and match (found.occupancy, truth.occupancy) {
+    (:unknown, _) => true
+    (:taken_by(holder), :unknown) => is_on_core(whole, holder, truth.core, tick)
+      and any other: ActorId {
+        other != holder and is_on_core(whole, other, truth.core, tick)
+      }
+    else => found.occupancy == truth.occupancy
+  }
+}
+
+// Losses never turn a taken core into an idle one, an idle one into a taken one, or one holder or
+// core into another.
+pub proof fn losses_never_change_holder(whole: Index, lossy: Index, request: Request) {
+  require whole.requests.has(request) and lossy.requests.has(request) and whole.cores is not none
+  require lossy.actors == whole.actors and every event in lossy.events { whole.events.has(event) }
+
+  spec truth = path_for(whole, request)
+  spec path = path_for(lossy, request)
+  claim every at, piece in path.pieces {
+    every true_at, true_piece in truth.pieces {
+      every tick in max(piece.from, true_piece.from)..min(piece.to, true_piece.to) {
+        if path.core_wait(at) is some(found) {
+          truth.core_wait(true_at) is some(true_wait) and is_left_of(found, true_wait, whole, tick)
+        }
+      }
+    }
+  } by {
+    core_wait_survives(whole, lossy, request.thread, tick)
   }
 }
 
