@@ -197,7 +197,6 @@ pub type Tracker {
 pub fn Tracker.new(actors: [Actor]) -> Tracker {
   claim result.actors == actors and result.events.is_empty()
 
-  proof nothing_is_settled(actors)
   awaited = List.filled(actors.size, Track<u32?>.new(none))
   Tracker {
     cores: Cores { holders: Map(), doubt: Track.new(false), awaited },
@@ -219,7 +218,6 @@ pub fn Tracker.add(edit self, event: Event) {
   if @threads[event.actor] is some(thread) {
     (from, to) = (thread.now(), event.tick)
     spec role = role_up_to(events_of(@events, event.actor), event)
-    proof role_follows_rule(thread, events_of(@events, event.actor), event)
     proof event_settles_role(@actors, @events, event, thread)
     if from < to {
       @cores.settle(event.actor, thread.role_before(event), from, to)
@@ -280,7 +278,6 @@ fn add_holder(edit holders: Track<Occupancy>, thread: ActorId, from: Tick, to: T
   var at = from
   while at < to {
     decreases to - at
-    invariant from <= at
     invariant every tick in 0..min(at, to) {
       holders.value_at(tick) == with_holder((old holders).value_at(tick), thread, from, to, tick)
     }
@@ -305,7 +302,7 @@ pub fn Tracker.finish(take self) -> Cores {
   threads = take @threads
   var cores = take @cores
   for done, entry in threads {
-    invariant identical(cores.holders, before.holders) and identical(cores.awaited, before.awaited)
+    // A thread is in doubt from its last event on.
     invariant every tick: Tick {
       cores.doubt.value_at(tick) == (before.doubt.value_at(tick) or has_ended(threads, done, tick))
     }

@@ -182,7 +182,6 @@ pub fn Walker.walk(edit self, index: Index, request: Request) -> CriticalPath {
       proof parts_continue_path(before, divided, index, request, cores, piece)
     } else {
       divided.add(piece, none)
-      proof piece_continues_path(before, divided, index, request, piece)
     }
   }
 
@@ -207,6 +206,8 @@ fn CriticalPath.add_wait(edit self, cores: Cores, whole: Piece) {
   var from = whole.from
   while from < whole.to {
     decreases whole.to - from
+
+    // The parts so far cover the wait up to `from`.
     invariant whole.from <= from <= whole.to and adds_parts(old self, self, cores, whole, from)
 
     (core_wait, end) = cores.wait_at(whole.link.actor, from)

@@ -13,7 +13,7 @@ import ./cores {
   role_at, role_up_to,
 }
 import ./critical_path { path_for }
-import ./events { ActorId, Change, Event, are_in_order, events_of }
+import ./events { ActorId, Change, Event, events_of }
 import ./index { Index, Request, events_for }
 import ./ranking {
   Percent, Ranking, Slowness, Standing, at_least, is_earned, rank, votes_for, whole_vote,

@@ -16,7 +16,6 @@ proof fn core_comes_from_run(own: [Event], count: Int, core: u32) {
     own[i].change is :begin(_) | :end(_) and own[i].serial == own[i - 1].serial + 1
   }
 
-  prove count > 0 and own[..count][..count - 1] == own[..count - 1]
   if own[count - 1].change is not :run(_) { core_comes_from_run(own, count - 1, core) }
 }
 
@@ -29,8 +28,6 @@ spec fn rises(own: [Event]) -> Bool {
 
 proof fn own_events_rise(index: Index, actor: ActorId) {
   claim rises(events_of(index.events, actor))
-
-  prove are_in_order(events_of(index.events, actor))
 }
 
 proof fn holder_is_on_core(index: Index, thread: ActorId, core: u32, tick: Int) {
@@ -41,8 +38,6 @@ proof fn holder_is_on_core(index: Index, thread: ActorId, core: u32, tick: Int) 
   own = events_of(index.events, thread)
   own_events_rise(index, thread)
   if own.find_where(event => event.tick > tick) is some(next) {
-    prove role_up_to(own[..next], own[next]) == :holding(core)
-    prove state_at(index, thread, tick) is :running
     core_comes_from_run(own, next, core)
   }
 }
@@ -56,9 +51,6 @@ proof fn other_thread_is_elsewhere(index: Index, thread: ActorId, core: u32, tic
 
   own = events_of(index.events, thread)
   if own.find_where(event => event.tick > tick) is some(next) {
-    prove role_at(index.actors, index.events, thread, tick) == role_up_to(own[..next], own[next])
-    prove surround(index, thread, tick, own[..next].last(), own[next])
-    prove state_at(index, thread, tick) == state_up_to(:thread, own[..next].last(), own[next])
     if role_up_to(own[..next], own[next]) is :holding(other) {
       holder_is_on_core(index, thread, other, tick)
     }
@@ -73,8 +65,6 @@ proof fn core_wait_is_borne_out(index: Index, thread: ActorId, tick: Int) {
 
   if core_wait_at(index, thread, tick) is some(wait)
       and blame_at(index, thread, tick).chain.last() is some(waiter) {
-    prove role_at(index.actors, index.events, waiter, tick) == Role.awaiting(wait.core)
-    prove next_event(events_of(index.events, waiter), tick)?.change == Change.run(wait.core)
     prove wait.occupancy == recorded_occupancy(index.actors, index.events, wait.core, tick)
     occupancy_counts_holders(index.actors, index.events, wait.core, tick)
     if wait.occupancy is :taken_by(holder) { holder_is_on_core(index, holder, wait.core, tick) }
@@ -95,22 +85,10 @@ proof fn blame_is_the_same(one: Index, other: Index, start: [ActorId], tick: Int
   claim follow(one, start, tick) == follow(other, start, tick)
 
   last = start[start.size - 1]
-  prove state_at(one, last, tick) == state_at(other, last, tick)
   if state_at(one, last, tick) is :waiting_for(next) and not start.has(next) {
     chain_uses_up_actors(start, next, one.actors.size)
     blame_is_the_same(one, other, start + [next], tick)
   }
-}
-
-// An event with none missing before it has the same neighbor in both lists.
-proof fn neighbor_survives(whole: [Event], lossy: [Event], whole_at: Int, at: Int) {
-  require rises(whole) and every event in lossy { whole.has(event) }
-  require 0 <= at < lossy.size and 0 <= whole_at < whole.size and whole[whole_at] == lossy[at]
-  require lossy[at].serial == (lossy.get(at - 1)?.serial else -1) + 1
-
-  claim whole.get(whole_at - 1) == lossy.get(at - 1)
-
-  if at > 0 and whole.find(lossy[at - 1]) is some(found) { prove found == whole_at - 1 }
 }
 
 proof fn core_survives(whole: [Event], lossy: [Event], whole_at: Int, at: Int) {
@@ -121,13 +99,7 @@ proof fn core_survives(whole: [Event], lossy: [Event], whole_at: Int, at: Int) {
 
   claim core_after(whole[..whole_at + 1]) == core_after(lossy[..at + 1])
 
-  prove lossy[..at + 1][..at] == lossy[..at]
-    and whole[..whole_at + 1][..whole_at] == whole[..whole_at]
-
-  if lossy[at].change is not :run(_) {
-    neighbor_survives(whole, lossy, whole_at, at)
-    core_survives(whole, lossy, whole_at - 1, at - 1)
-  }
+  if lossy[at].change is not :run(_) { core_survives(whole, lossy, whole_at - 1, at - 1) }
 }
 
 proof fn known_role_survives(whole: [Event], lossy: [Event], whole_at: Int, at: Int) {
@@ -138,8 +110,6 @@ proof fn known_role_survives(whole: [Event], lossy: [Event], whole_at: Int, at: 
   claim whole.get(whole_at - 1) == lossy.get(at - 1)
   claim role_up_to(whole[..whole_at], whole[whole_at]) == role_up_to(lossy[..at], lossy[at])
 
-  neighbor_survives(whole, lossy, whole_at, at)
-  prove whole[..whole_at].last() == lossy[..at].last()
   if core_after(lossy[..at]) is not none { core_survives(whole, lossy, whole_at - 1, at - 1) }
 }
 
@@ -150,16 +120,11 @@ proof fn role_survives(whole: Index, lossy: Index, id: ActorId, tick: Int) {
   claim found is none | some(:in_doubt) or found == role_at(whole.actors, whole.events, id, tick)
 
   (all, own) = (events_of(whole.events, id), events_of(lossy.events, id))
-  own_events_rise(whole, id)
   prove every event in own { all.has(event) }
   if found is some(role)
       and role is not :in_doubt
       and own.find_where(event => event.tick > tick) is some(at) {
-    prove all.has(own[at]) and role == role_up_to(own[..at], own[at])
-    if all.find(own[at]) is some(whole_at) {
-      known_role_survives(all, own, whole_at, at)
-      prove all.find_where(event => event.tick > tick) == whole_at
-    }
+    if all.find(own[at]) is some(whole_at) { known_role_survives(all, own, whole_at, at) }
   }
 }
 
@@ -177,13 +142,13 @@ proof fn occupancy_survives(whole: Index, lossy: Index, core: u32, tick: Int) {
 
   occupancy_counts_holders(lossy.actors, lossy.events, core, tick)
   occupancy_counts_holders(whole.actors, whole.events, core, tick)
+
+  // Every thread's role is known without the lost events, so it's the same with them.
   if found is :idle {
     prove every id: ActorId {
       not holds(whole.actors, whole.events, id, core, tick)
         and not could_hold(whole.actors, whole.events, id, tick)
     } by {
-      prove not holds(lossy.actors, lossy.events, id, core, tick)
-      prove not could_hold(lossy.actors, lossy.events, id, tick)
       role_survives(whole, lossy, id, tick)
     }
   }
@@ -195,8 +160,6 @@ proof fn occupancy_survives(whole: Index, lossy: Index, core: u32, tick: Int) {
       if holds(whole.actors, whole.events, other, core, tick) {
         is_on_core(whole, other, core, tick)
       }
-    } by {
-      holder_is_on_core(whole, other, core, tick)
     }
   }
 }

@@ -159,25 +159,6 @@ spec fn adds_role(
   }
 }
 
-proof fn nothing_is_settled(actors: [Actor]) {
-  claim every id: ActorId {
-    every tick: Tick { role_at(actors, [], id, tick) is none }
-  }
-
-  claim every core: u32 {
-    every tick: Tick { counts_holders(:idle, actors, [], core, tick) }
-  }
-
-  claim every tick: Tick { not is_doubted(actors, [], tick) }
-}
-
-proof fn role_follows_rule(thread: Thread, own: [Event], event: Event) {
-  require thread.suits(own)
-
-  claim thread.role_before(event) == role_up_to(own, event)
-  claim if thread.now() <= event.tick { thread.after(event).suits(own + [event]) }
-}
-
 proof fn role_after_event(actors: [Actor], events: [Event], event: Event, id: ActorId, tick: Tick) {
   require every earlier in events { earlier.tick <= event.tick }
 
@@ -193,25 +174,6 @@ proof fn role_after_event(actors: [Actor], events: [Event], event: Event, id: Ac
         }
 
   claim if tick >= event.tick { role_at(actors, events, id, tick) is none }
-
-  prove events_of(events + [event], id) == if id == event.actor { own + [event] } else { own }
-  if own.find_where(other => other.tick > tick) is some(next) {
-    prove (own + [event])[..next] == own[..next]
-  } else {
-    prove (own + [event])[..own.size] == own
-  }
-}
-
-proof fn role_ends_at_last_event(
-  actors: [Actor],
-  events: [Event],
-  id: ActorId,
-  thread: Thread,
-  tick: Tick,
-) {
-  require actors.get(id)?.kind == :thread and thread.suits(events_of(events, id))
-
-  claim (role_at(actors, events, id, tick) is none) == (tick >= thread.now())
 }
 
 proof fn event_settles_role(actors: [Actor], events: [Event], event: Event, thread: Thread) {
@@ -232,14 +194,11 @@ proof fn event_settles_role(actors: [Actor], events: [Event], event: Event, thre
       tick,
     )
   } by {
-    role_ends_at_last_event(actors, events, event.actor, thread, tick)
     role_after_event(actors, events, event, event.actor, tick)
     prove every id: ActorId {
       (id == event.actor
           or role_at(actors, events + [event], id, tick) == role_at(actors, events, id, tick))
         and (tick < event.tick or role_at(actors, events, id, tick) is none)
-    } by {
-      role_after_event(actors, events, event, id, tick)
     }
   }
 }
@@ -256,16 +215,7 @@ proof fn event_settles_nothing(cores: Cores, actors: [Actor], events: [Event], e
 
   prove every tick: Tick {
     adds_role(actors, events, later, event.actor, :asleep, event.tick, event.tick, tick)
-  } by {
-    prove every id: ActorId {
-      role_at(actors, later, id, tick) == role_at(actors, events, id, tick)
-        and (tick < event.tick or role_at(actors, events, id, tick) is none)
-    } by {
-      role_after_event(actors, events, event, id, tick)
-    }
   }
-
-  tracks_follow(cores, cores, actors, events, later, event.actor, :asleep, event.tick, event.tick)
 }
 
 proof fn holders_follow(
@@ -291,35 +241,9 @@ proof fn holders_follow(
 
   claim counts_holders(after, actors, later, core, tick)
 
-  prove every id: ActorId {
-    if holds(actors, events, id, core, tick) { holds(actors, later, id, core, tick) }
-  }
-
   prove if role == :holding(core) and from <= tick < to {
     holds(actors, later, thread, core, tick) and not holds(actors, events, thread, core, tick)
   }
-}
-
-proof fn doubt_follows(
-  actors: [Actor],
-  events: [Event],
-  later: [Event],
-  thread: ActorId,
-  role: Role,
-  from: Int,
-  to: Int,
-  tick: Tick,
-) {
-  require adds_role(actors, events, later, thread, role, from, to, tick)
-
-  claim is_doubted(actors, later, tick)
-    == if role is :in_doubt and from < to and tick >= from {
-      tick < to
-    } else {
-      is_doubted(actors, events, tick)
-    }
-
-  prove if from <= tick < to { role_at(actors, later, thread, tick) == role }
 }
 
 proof fn tracks_follow(
@@ -369,12 +293,6 @@ proof fn tracks_follow(
       tick,
     )
   }
-
-  prove every tick: Tick {
-    after.doubt.value_at(tick) == is_doubted(actors, later, tick)
-  } by {
-    doubt_follows(actors, events, later, thread, role, from, to, tick)
-  }
 }
 
 proof fn threads_follow(
@@ -394,10 +312,6 @@ proof fn threads_follow(
     }
 
   claim has_threads(after, actors, events + [event])
-
-  if before[event.actor] is some(thread) {
-    role_follows_rule(thread, events_of(events, event.actor), event)
-  }
 }
 
 // Whether one of the first `count` threads has had its last event by this tick.
@@ -421,9 +335,6 @@ proof fn ended_thread_has_no_role(
 
   if count > 0 {
     ended_thread_has_no_role(threads, actors, events, count - 1, tick)
-    if threads[count - 1] is some(thread) {
-      role_ends_at_last_event(actors, events, ActorId(count - 1), thread, tick)
-    }
   }
 }
 
@@ -446,7 +357,6 @@ proof fn doubt_is_complete(
     after.value_at(tick) == any id: ActorId { could_hold(actors, events, id, tick) }
   } by {
     ended_thread_has_no_role(threads, actors, events, threads.size, tick)
-    prove before.value_at(tick) == is_doubted(actors, events, tick)
   }
 }
 
@@ -474,9 +384,23 @@ pub proof fn occupancy_counts_holders(actors: [Actor], events: [Event], core: u3
       and every id: ActorId { not could_hold(actors, events, id, tick) })
 
   holders_are_listed(actors.size, actors, events, core, tick)
-  found = holders_among(actors.size, actors, events, core, tick)
-  prove if found.size >= 1 { holds(actors, events, found[0], core, tick) }
-  prove if found.size >= 2 { holds(actors, events, found[1], core, tick) }
+}
+
+proof fn count_gives_occupancy(
+  counted: Occupancy,
+  actors: [Actor],
+  events: [Event],
+  core: u32,
+  tick: Int,
+) {
+  require counts_holders(counted, actors, events, core, tick)
+
+  spec is_in_doubt = any id: ActorId { could_hold(actors, events, id, tick) }
+  claim recorded_occupancy(actors, events, core, tick)
+    == if counted is :idle and is_in_doubt { :unknown } else { counted }
+  claim if counted is :taken_by(holder) { holder < actors.size }
+
+  occupancy_counts_holders(actors, events, core, tick)
 }
 
 pub proof fn tracks_give_wait(
@@ -497,8 +421,6 @@ pub proof fn tracks_give_wait(
   prove actors[id].kind != :thread or role_at(actors, events, id, tick) is some(:awaiting(_))
 
   if role_at(actors, events, id, tick) is some(:awaiting(some(core))) {
-    occupancy_counts_holders(actors, events, core, tick)
-    prove counts_holders(held(cores.holders, core, tick), actors, events, core, tick)
-    prove cores.tracked_occupancy(core, tick) == recorded_occupancy(actors, events, core, tick)
+    count_gives_occupancy(held(cores.holders, core, tick), actors, events, core, tick)
   }
 }

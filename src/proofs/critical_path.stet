@@ -79,7 +79,6 @@ proof fn tick_has_tracked_wait(
   claim core_wait_at(index, thread, tick) == wait and names_declared_holder(wait, index.actors.size)
 
   following_adds_waits(index, [thread], tick)
-  prove state_at(index, whole.link.actor, tick) is :waiting_for_core
   tracks_give_wait(cores, index.actors, index.events, whole.link.actor, tick)
 }
 
@@ -99,9 +98,6 @@ proof fn part_is_sound(
   claim is_sound(index, thread, piece, wait)
 
   tick_has_tracked_wait(index, thread, cores, whole, piece.from)
-  prove every tick in piece.from..piece.to { core_wait_at(index, thread, tick) == wait } by {
-    tick_has_tracked_wait(index, thread, cores, whole, tick)
-  }
 }
 
 proof fn parts_continue_path(
@@ -126,19 +122,4 @@ proof fn parts_continue_path(
   } by {
     part_is_sound(index, request.thread, cores, whole, after.pieces[at], after.core_waits[at])
   }
-}
-
-proof fn piece_continues_path(
-  before: CriticalPath,
-  after: CriticalPath,
-  index: Index,
-  request: Request,
-  piece: Piece,
-) {
-  require is_divided_up_to(before, index, request, piece.from) and piece.from < piece.to
-  require is_sound(index, request.thread, piece, none) and after.thread == before.thread
-  require identical(after.pieces[..], before.pieces + [piece])
-    and after.core_waits == before.core_waits + [none]
-
-  claim is_divided_up_to(after, index, request, piece.to)
 }
