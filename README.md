@@ -53,6 +53,40 @@ share  requests       ticks  worst id  cause
 
 `share` is the part of a slow request's time that the cause took, on average, so one freak delay can't outweigh what many requests share. `requests` is how many it delayed, and `worst id` is the one that it delayed most, which you can pass to `explain`. Names that match up to a slash, such as worker/1 and worker/2, count as one.
 
+## Who had the cores
+A path stops at "waiting for a core". With `--core-holders`, `explain` and `rank` follow that wait one step further, to the core that the thread got next:
+
+    tmp/blocked pack examples/busy-cores.txt -o tmp/busy.trace
+    tmp/blocked explain tmp/busy.trace 1 --core-holders
+
+```
+Request 1 took 100 ticks, from 0 to 100. Its own thread, handler/1, ran for 22.
+
+after  ticks  critical path
+    0     10  handler/1: running
+   10     50  handler/1 > lock index > compactor > core 0: taken by batch/1
+   60      6  handler/1 > lock index > compactor > core 0: idle
+   66      4  handler/1 > lock index > compactor: running
+   70     18  handler/1 > core 1: taken by batch/2
+   88     12  handler/1: running
+
+share  ticks  cause
+50.0%     50  a core: taken by batch, behind lock index
+22.0%     22  own thread: running
+18.0%     18  a core: taken by batch
+ 6.0%      6  a core: idle, behind lock index
+ 4.0%      4  compactor: running, behind lock index
+```
+
+A thread holds a core while it's running after a `run` on that core, with only begins and ends since, and no event missing. Each tick of the wait is:
+- `taken by NAME`, if exactly one thread holds the core, whatever events other threads have lost.
+- `idle`, if no thread holds it and none could have. A thread could have if its own events leave the tick unknown, as after its stop, or if it's running but holds no core. One that's asleep right up to its stop, with no event missing, couldn't have.
+- `unknown` otherwise, as when two threads hold it.
+
+A wait that ends in a stop stays "waiting for a core". Among the causes, all cores count as one, whoever was waiting.
+
+There's one exception here to the rule that lost events only turn blame into unknown. Two holders contradict each other, so losing the events of one may get the other named.
+
 ## Commands
 | Command | What it does |
 |-|-|
@@ -62,7 +96,7 @@ share  requests       ticks  worst id  cause
 | `dump TRACE` | Prints a trace as text |
 | `pack TEXT -o TRACE` | Turns that text back into a trace |
 
-An input of `-` is standard input. The exit code is 1 for an invalid trace or a request that can't be explained, 2 for a wrong option or a file that can't be read or written, and 3 if the answer was printed but damaged pages had to be skipped. A closed pipe ends the command quietly, with 141.
+Only `explain` and `rank` take `--core-holders`. An input of `-` is standard input. The exit code is 1 for an invalid trace or a request that can't be explained, 2 for a wrong option or a file that can't be read or written, and 3 if the answer was printed but damaged pages had to be skipped. A closed pipe ends the command quietly, with 141.
 
 ## Traces
 A trace declares its threads, locks and devices, and then lists their events in order of time. In text, an event is `TICK NAME EVENT`, as in [the example](examples/slow-second.txt).
@@ -78,9 +112,9 @@ A trace declares its threads, locks and devices, and then lists their events in 
 
 In the binary form, each thread, lock and device numbers its own events, so a lost event leaves a gap, and the time around it is labeled unknown. So is the time after a last event. An event takes about 7 bytes, in pages of 4 KB that each have a checksum. The layout is at the top of [src/trace_file.stet](src/trace_file.stet).
 
-The whole index is kept in memory. On four cores, ranking a 443 MB trace with 59 million events and 5 million requests takes about 4 seconds and 1.5 GB. Memory grows in proportion to the trace, plus the table of causes that's printed, which repeats their names.
+The whole index is kept in memory. On four cores, ranking a 443 MB trace with 59 million events and 5 million requests takes about 4 seconds and 1.5 GB. Memory grows in proportion to the trace, plus the table of causes that's printed, which repeats their names. With `--core-holders`, that ranking takes about 1.5 times as long and 1.8 GB, and memory grows in the same way, however many threads and cores there are.
 
-Time can grow with the square of the trace, since each slow request's path is walked by itself, and each wait is followed to the end of its chain. Ranking 20,000 requests that all queue for one lock takes 2 seconds. One request that switches 8,000 times between chains that are 8,000 threads deep takes 1 second, and `explain` prints each of those chains in full.
+Time can grow with the square of the trace, since each slow request's path is walked by itself, and each wait is followed to the end of its chain. Ranking 20,000 requests that all queue for one lock takes 2 seconds. One request that switches 8,000 times between chains that are 8,000 threads deep takes 1 second, and `explain` prints each of those chains in full. With `--core-holders`, requests that all wait for one core are slow in the same way as those that queue for one lock.
 
 ## What's proved, and what's tested
 The proofs start at the events that are decoded from a trace, and stop at the path, the totals and the ranking, before those are put into words. They take the events at their word: a wakeup names what the thread was waiting for, and a lost event leaves a gap in the numbers.
@@ -91,20 +125,23 @@ Proved, for every trace:
 - **Blame.** Every tick of a piece has the chain and the state that the events give it, by the short rule in [src/blame.stet](src/blame.stet).
 - **No bystanders.** A chain begins with the request's own thread. At each tick, each later member either ended the sleep that the one before it was in, or held the lock that comes before it.
 - **Unknown time.** If missing events hide a tick of any thread, lock or device on the chain, that tick is labeled unknown. And the last member of a chain is never said to be doing what its own next event rules out, such as being free just before a release.
-- **Losses.** If a request is explained both with and without some events, it has the same begin and end, and each of its ticks keeps its blame or becomes unknown. A reused id can escape this, as NOTES.md says.
+- **Losses.** If a request is explained both with and without some events, it has the same begin and end, and each of its ticks keeps its chain and state or becomes unknown. A reused id can escape this, as NOTES.md says.
+- **Cores.** With `--core-holders`, each tick of a wait has the core and the holder that the events give it, by the rule in [src/cores.stet](src/cores.stet). The core is the one that the waiting thread got next. A thread is named only if its own events put it on that core then. A core is called idle only if missing events hide no thread, and each running thread is on another core.
+- **Nothing else moves.** On the same events, each tick has the same chain of threads, locks and devices, and the same state, with the option and without it. Only a wait for a core gets a core. All the other points in this list hold either way.
+- **Losses and cores.** With fewer events, a wait's tick keeps its core and its holder, or stays idle, or becomes unknown. The one exception is a core with two or more holders, where one of them may get named.
 - **Totals.** A request's total for each cause is the number of its ticks that have that cause, and the totals add up to its duration.
 - **Ranking.** The slow requests are those that the option asks for, and each of their ticks is counted once, for its own cause. Every cause that delayed one is listed once, in order of its votes, with the right votes, ticks, number of requests and worst id. A request's vote is split into a billion parts, rounded down.
 - **Freak delays.** A cause that delayed just one slow request comes below one that took at least P% of each of N, if N × P is over 100.
 - **No crash or hang.** Whatever a file's bytes, decoding it, indexing it and finding a path can't panic, and come to an end. Adding up a path can't panic either. That's short of running out of memory, and says nothing of how long it takes.
 
-The claims that check the rules themselves, on bystanders, unknown time, losses and freak delays, are in [src/promises.stet](src/promises.stet).
+The claims that check the rules themselves, on bystanders, unknown time, losses, cores and freak delays, are in [src/promises.stet](src/promises.stet).
 
 Only tested:
-- That the rule for blame matches what really happened. Each tick is compared with what held the request up inside the simulated machine.
+- That the rule for blame matches what really happened. Each tick is compared with what held the request up inside the simulated machine, and each core's holder with the thread that really had it.
 - That decoding gives back the events that were written. Damage is tested to be refused or reported, and never to make up an event.
-- All that's printed: each piece and total is compared with a plain model on random traces, and the ranking's table with worked examples.
+- All that's printed: each piece and total is compared with a plain model on random traces, and the ranking's table with worked examples. That includes that core lines which touch and read the same are one line, and that `--core-holders` leaves the first line of `explain` alone.
 - The order of causes that tie, the counts of what's missing, and why a request was left out.
-- That memory is in proportion to the trace, on traces with deep chains, many requests and many causes.
-- The command line and its exit codes, the text form, `simulate`, and that every command finishes.
+- That memory is in proportion to the trace, on traces with deep chains, many requests, many causes, and many cores, threads and losses.
+- The command line, its options and its exit codes, the text form, `simulate`, and that every command finishes.
 
 Checked at run time: the indexes and arithmetic in printing, `pack`, `dump` and `simulate`, and in gathering the ranking's votes, which would overflow at 9 billion slow requests.
