@@ -1,7 +1,7 @@
 # Notes
 
 ## Open questions
-None.
+- With `--unfinished`, what should happen to a request that has no `end`, if its own thread lost events between its `begin` and its `stop`? Its `end` may be among them, so it isn't known to have been still going. Counting it could blame a quick request for all that its thread did afterward, against rules 1 to 3. So it's left out, as it is without the option. The price is that a request that really was stuck can't be explained after such a loss.
 
 ## Rules that must always hold
 1. The pieces of a critical path cover my request's duration exactly: no gap, no overlap, and nothing outside it.
@@ -12,12 +12,15 @@ None.
 6. A thread is named as a core's holder only for ticks at which its own events put it on the very core that the waiting thread got next. Threads on other cores get no blame.
 7. `--core-holders` only divides up the ticks that were "waiting for a core". Every other tick keeps its chain and state, the path still covers the request exactly, and the ranking still counts each tick once.
 8. Losing events never turns a taken core into an idle one, an idle one into a taken one, or one holder into another.
+9. The path of an unfinished request covers exactly the ticks from its begin to its own thread's stop.
+10. A finished request has the same path and totals with `--unfinished` as without it.
+11. Without `--unfinished`, no answer takes in an unfinished request, and the option costs no time or memory.
 
 ## Other rules
 - The program defines the trace format and the machine: README.md has the format, and `simulate` runs the machine.
 - There's no limit on a trace's size or a name's length. The slow traces that README.md gives are acceptable.
 - A request lasts from its begin tick up to, but not including, its end tick.
-- A request is explained only if its id has one begin and then one end, on the same thread. Others are counted and left out, as is one that's still waiting when the recording stops, though it may be the slowest of all.
+- A request is explained only if its id has one begin and then one end, on the same thread. Others are counted and left out. Without `--unfinished`, so is one that's still going when the recording stops, though it may be the slowest of all.
 - A request never moves to another thread. Work that it hands to other threads is found through their wakeups.
 - A recorder may not use a request's id again, so such an id is left out. But if the end of one use and the begin of the next are both lost, what's left is explained as one long request, with blame for the time between the two uses.
 - A wakeup is believed even if the waker's own events don't show it running then, so one that names the wrong thread gets that thread blamed.
@@ -46,3 +49,12 @@ None.
 - In the totals and the ranking, all cores count as one, whoever was waiting. Holders are grouped up to the slash, the nearest lock is added, and a core's unknown ticks join the one cause `unknown`.
 - The option changes neither the first line of `explain` nor which requests are slow.
 - Ranking five million simulated requests takes at most about twice the time and memory that it does without the option. Memory stays in proportion to the trace, however many threads and cores it has.
+
+### With `--unfinished`
+- Only `explain` and `rank` take the option, with or without `--core-holders`.
+- A request is unfinished if its id has one begin and no end on any thread, its thread has a stop, and none of that thread's events is missing between the begin and the stop. Earlier losses don't count, even at the same tick, and nor do those of other threads, locks and devices.
+- It lasts from its begin up to that stop, and is then a request like any other: it can be asked for, be picked as the slowest, and be counted and ranked. One that begins at the tick of the stop has no ticks.
+- Its ticks are blamed by the usual rules, so a sleep that lasts until the stop is unknown.
+- The first line of `explain` says "is unfinished after" in place of "took". That of `rank` still says "took".
+- A closing line counts all the trace's unfinished requests, slow or not, unless there are none. It comes just before the count of those left out, which doesn't include them.
+- Any other request without a matching begin and end is still left out, and asking for it fails with the same message and exit code 1.
