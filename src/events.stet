@@ -47,6 +47,11 @@ pub spec fn events_of(events: [Event], actor: Int) -> [Event] {
   events.filter(event => event.actor == actor)
 }
 
+// The events that begin or end the request with this id.
+pub spec fn events_for(events: [Event], id: Int) -> [Event] {
+  events.filter(event => event.change is :begin(named) | :end(named) and named == id)
+}
+
 // The ways in which a trace can be wrong that no loss of events would explain.
 pub table Fault   | message: Str {
   bad_name        | "a name begins with a letter, and has only letters, digits and _ - . : /"

@@ -4,7 +4,8 @@ part proofs/index
 
 import ./cores { Cores, Tracker }
 import ./events {
-  Actor, ActorId, Event, RequestId, Tick, are_in_order, events_of, is_declared, max_actors,
+  Actor, ActorId, Event, RequestId, Tick, are_in_order, events_for, events_of, is_declared,
+  max_actors,
 }
 import ./timeline { Builder, Timeline, agrees_with }
 import ./trace_file { Reader, Trace }
@@ -16,11 +17,6 @@ pub fn Request.duration(self) -> Tick {
   claim @begin + result == @end
 
   @end - @begin
-}
-
-// The events that begin or end the request with this id.
-pub spec fn events_for(events: [Event], id: Int) -> [Event] {
-  events.filter(event => event.change is :begin(named) | :end(named) and named == id)
 }
 
 // Whether the events begin this request once and then end it once, at its ticks and on its thread.

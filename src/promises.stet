@@ -13,8 +13,8 @@ import ./cores {
   role_at, role_up_to,
 }
 import ./critical_path { path_for }
-import ./events { ActorId, Change, Event, events_of }
-import ./index { Index, Request, events_for }
+import ./events { ActorId, Change, Event, events_for, events_of }
+import ./index { Index, Request }
 import ./ranking {
   Percent, Ranking, Slowness, Standing, at_least, is_earned, rank, votes_for, whole_vote,
 }
