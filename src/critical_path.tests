@@ -183,6 +183,29 @@ test "losing events only ever turns blame into unknown" (seed: Int) {
   }
 }
 
+test "unfinished requests are blamed like any other, and change no finished one's path" (
+  seed: Int,
+) {
+  all = with_losses(random_core_events(seed), seed, each(0, 3))
+  core_holders = each(false, true)
+  plain = index_of_events(random_roster(), all, core_holders)
+  built = index_of_events(random_roster(), all, core_holders, unfinished: true)
+  for request in plain.requests {
+    (path, plain_path) = (path_for(built, request), path_for(plain, request))
+    expect blame_by_tick(built, path) == blame_by_tick(plain, plain_path)
+    expect path.pieces.map(piece => piece.from) == plain_path.pieces.map(piece => piece.from)
+  }
+
+  for request in built.requests.filter(request => request.is_unfinished) {
+    expect blame_by_tick(built, path_for(built, request))
+      == List.filled_by(request.duration(), i => if core_holders {
+        model_blame_with_cores(all, request.thread, request.begin + i)
+      } else {
+        model_blame(all, request.thread, request.begin + i)
+      })
+  }
+}
+
 // The ticks of each piece that isn't a wait for a core.
 fn other_pieces(path: CriticalPath) -> List<(Tick, Tick)> {
   path.pieces

@@ -9,9 +9,16 @@ import ./events {
 }
 import ./timeline { Builder, Timeline, agrees_with }
 import ./trace_file { Reader, Trace }
+import ./unfinished { Watcher, stop_after }
 
 // A request lasts from the tick `begin` up to, but not including, the tick `end`.
-pub data Request { id: RequestId, thread: ActorId, begin: Tick, end: Tick } where begin <= end
+pub data Request {
+  id: RequestId,
+  thread: ActorId,
+  is_unfinished: Bool = false,  // If so, `end` is the tick of its thread's stop.
+  begin: Tick,
+  end: Tick,
+} where begin <= end
 
 pub fn Request.duration(self) -> Tick {
   claim @begin + result == @end
@@ -20,19 +27,27 @@ pub fn Request.duration(self) -> Tick {
 }
 
 // Whether the events begin this request once and then end it once, at its ticks and on its thread.
-pub spec fn is_recorded(request: Request, events: [Event]) -> Bool {
-  events_for(events, request.id) is [first, last]
-    and first.change is :begin(_)
-    and last.change is :end(_)
-    and (first.tick, first.actor) == (request.begin, request.thread)
-    and (last.tick, last.actor) == (request.end, request.thread)
+// If unfinished requests count, its thread's stop can stand for an end that never came.
+pub spec fn is_recorded(request: Request, events: [Event], unfinished: Bool) -> Bool {
+  match events_for(events, request.id) {
+    [first, last] => not request.is_unfinished
+      and first.change is :begin(_)
+      and last.change is :end(_)
+      and (first.tick, first.actor) == (request.begin, request.thread)
+      and (last.tick, last.actor) == (request.end, request.thread)
+    [first] if unfinished => request.is_unfinished
+      and first.change is :begin(_)
+      and (first.tick, first.actor) == (request.begin, request.thread)
+      and stop_after(first, events) == request.end
+    else => false
+  }
 }
 
 // Whether these are all the requests that the events record and no others, once each, by rising id.
-pub spec fn are_requests_of(requests: [Request], events: [Event]) -> Bool {
-  (every request in requests { is_recorded(request, events) })
+pub spec fn are_requests_of(requests: [Request], events: [Event], unfinished: Bool) -> Bool {
+  (every request in requests { is_recorded(request, events, unfinished) })
     and (every request: Request {
-      if is_recorded(request, events) { requests.has(request) }
+      if is_recorded(request, events, unfinished) { requests.has(request) }
     })
     and (every j, later in requests {
       every i in 0..j { requests[i].id < later.id }
@@ -57,6 +72,7 @@ pub type Index {
   pub readonly actors: List<Actor>,
   pub readonly timelines: List<Timeline>,  // In the same order as `actors`.
   pub readonly requests: List<Request>,    // In order of id.
+  pub readonly includes_unfinished: Bool,  // Whether those count as requests, or are left out.
   pub readonly incomplete: List<(RequestId, Defect)>,
   pub readonly losses: Losses,
   pub readonly cores: Cores?,  // Only if waits for a core are to be followed to its holders.
@@ -68,7 +84,7 @@ pub type Index {
     agrees_with(line.spans, Int.max_value(), @actors[id].kind, events_of(@events, id))
   }
   claim if @cores is some(tracked) { tracked.agrees_with(@actors, @events) }
-  claim are_requests_of(@requests, @events)
+  claim are_requests_of(@requests, @events, @includes_unfinished)
   claim every request in @requests { request.thread < @actors.size }
 
 pub type NoRequest = absent(RequestId) | incomplete(RequestId, Defect) | none_complete
@@ -105,18 +121,26 @@ pub fn Index.slowest(self) -> Request fails NoRequest {
   @requests.min_by(request => (-request.duration(), request.id)) else fail :none_complete
 }
 
+pub fn Index.unfinished_count(self) -> Int {
+  claim result == @requests.count(request => request.is_unfinished)
+
+  if @includes_unfinished { @requests.count(request => request.is_unfinished) } else { 0 }
+}
+
 // A request's begin or end event.
 data Mark { id: RequestId, tick: Tick, thread: ActorId, is_end: Bool }
 
-pub fn build(trace: Trace, core_holders: Bool = false) -> Index {
+pub fn build(trace: Trace, core_holders: Bool = false, unfinished: Bool = false) -> Index {
   claim never panics
   claim terminates
   claim if succeeds { result.actors == trace.roster.actors }
   claim if succeeds { (result.cores is not none) == core_holders }
+  claim if succeeds { result.includes_unfinished == unfinished }
 
   actors = trace.roster.actors
   var builders = actors.map(actor => Builder.new(actor.kind)), marks = List<Mark>()
   var tracker: Tracker? = if core_holders { Tracker.new(actors) } else { none }
+  var watcher: Watcher? = if unfinished { Watcher.new(actors.size) } else { none }
   var reader = trace.reader()
   while reader.next() is some(event) {
     decreases reader.bytes_left()
@@ -133,6 +157,7 @@ pub fn build(trace: Trace, core_holders: Bool = false) -> Index {
 
     builders[event.actor].add(event)
     if edit tracker is some(active) { active.add(event) }
+    if edit watcher is some(active) { active.add(event) }
     if event.change is :begin(id) | :end(id) {
       is_end = event.change is :end(_)
       marks.push(Mark { id, tick: event.tick, thread: event.actor, is_end })
@@ -156,8 +181,17 @@ pub fn build(trace: Trace, core_holders: Bool = false) -> Index {
   }
 
   cores: Cores? = if take tracker is some(active) { active.finish() } else { none }
-  (requests, incomplete) = pair_all(marks, all)
-  Index { actors, timelines, requests, incomplete, losses, cores, events: all }
+  (requests, incomplete) = pair_all(marks, watcher, all)
+  Index {
+    actors,
+    timelines,
+    requests,
+    includes_unfinished: unfinished,
+    incomplete,
+    losses,
+    cores,
+    events: all,
+  }
 }
 
 fn all_events(reader: Reader) -> ProofOnly<List<Event>> {
@@ -168,12 +202,15 @@ fn all_events(reader: Reader) -> ProofOnly<List<Event>> {
 
 fn pair_all(
   take marks: List<Mark>,
+  watcher: Watcher?,
   events: ProofOnly<List<Event>>,
 ) -> (List<Request>, List<(RequestId, Defect)>) {
+  spec unfinished = watcher is not none
+
   proved require marks == marks_in(events) and are_in_order(events)
 
   claim never panics
-  claim are_requests_of(result.0, events)
+  claim are_requests_of(result.0, events, unfinished)
 
   // The sort is stable, so each request's marks stay in the trace's order.
   spec unsorted = marks
@@ -185,7 +222,7 @@ fn pair_all(
   groups = marks.chunks_by(mark => mark.id)
   proof groups_are_by_id(marks)
   prove every request: Request {
-    if is_recorded(request, events) {
+    if is_recorded(request, events, unfinished) {
       any group in groups { group[0].id == request.id }
     }
   } by {
@@ -196,21 +233,23 @@ fn pair_all(
 
   var requests = List<Request>(), incomplete = List<(RequestId, Defect)>()
   for done, group in groups {
-    invariant every request in requests { is_recorded(request, events) }
+    invariant every request in requests { is_recorded(request, events, unfinished) }
     invariant every request in requests { done > 0 and request.id <= groups[done - 1][0].id }
     invariant every j, later in requests {
       every i in 0..j { requests[i].id < later.id }
     }
 
     invariant every request: Request {
-      if is_recorded(request, events) and done > 0 and request.id <= groups[done - 1][0].id {
+      if is_recorded(request, events, unfinished)
+          and done > 0
+          and request.id <= groups[done - 1][0].id {
         requests.has(request)
       }
     }
 
     proof marks_match_events(events, group[0].id)
     prove are_alike(group, events_for(events, group[0].id).map(event => mark_of(event)))
-    requests.push(pair_up(group) catch defect {
+    requests.push(pair_up(group, watcher) catch defect {
       incomplete.push((group[0].id, defect))
       continue
     })
@@ -219,9 +258,13 @@ fn pair_all(
   (requests, incomplete)
 }
 
-fn pair_up(marks: [Mark]) -> Request fails Defect {
+fn pair_up(marks: [Mark], watcher: Watcher?) -> Request fails Defect {
   match marks {
-    [only] => fail if only.is_end { Defect.no_begin } else { Defect.no_end }
+    [only] if only.is_end => fail :no_begin
+    [only] => {
+      stop = watcher?.stop_of(only.id) else fail :no_end
+      Request { id: only.id, thread: only.thread, is_unfinished: true, begin: only.tick, end: stop }
+    }
     [first, last] if not first.is_end and last.is_end and first.thread == last.thread => Request {
       id: first.id,
       thread: first.thread,

@@ -2,6 +2,7 @@
 import random
 import ./cores { CoreWait, Occupancy }
 import ./events { ActorId, Change, Event, Roster }
+import ./index { Request }
 import ./samples { Blame }
 import ./timeline { State }
 
@@ -155,6 +156,22 @@ pub fn model_core_wait(all: [Event], thread: ActorId, tick: Int) -> CoreWait? {
 pub fn model_blame_with_cores(all: [Event], thread: ActorId, tick: Int) -> Blame {
   blame = model_blame(all, thread, tick)
   Blame { ..blame, core_wait: model_core_wait(all, blame.chain[blame.chain.size - 1], tick) }
+}
+
+// The requests that began once, and whose thread then had every one of its events up to a stop,
+// none of them the request's end.
+pub fn model_unfinished(all: [Event]) -> List<Request> {
+  all.filter_map(first => {
+    :begin(id) = first.change else return none
+    if all.count(event => event.change is :begin(named) | :end(named) and named == id) > 1 {
+      return none
+    }
+
+    since = all.filter(event => event.actor == first.actor and event.serial > first.serial)
+    stop = try since.first_where(event => event.change is :stop)
+    if since.size < stop.serial - first.serial { return none }
+    Request { id, thread: first.actor, is_unfinished: true, begin: first.tick, end: stop.tick }
+  })
 }
 
 pub fn with_losses(all: [Event], seed: Int, percent: Int) -> List<Event> {

@@ -7,9 +7,9 @@ import ./timeline { State }
 import ./trace_file
 import ./trace_text
 
-pub fn index_of(text: Str, core_holders: Bool = false) -> Index {
+pub fn index_of(text: Str, core_holders: Bool = false, unfinished: Bool = false) -> Index {
   file = trace_text.pack(text)
-  index.build(trace_file.open(file), core_holders)
+  index.build(trace_file.open(file), core_holders, unfinished)
 }
 
 // Who waited for whom at one tick, and what the last of them was doing.
@@ -30,9 +30,14 @@ pub fn blame_by_tick(built: Index, path: CriticalPath) -> List<Blame> {
   blames
 }
 
-pub fn index_of_events(roster: Roster, all: [Event], core_holders: Bool = false) -> Index {
+pub fn index_of_events(
+  roster: Roster,
+  all: [Event],
+  core_holders: Bool = false,
+  unfinished: Bool = false,
+) -> Index {
   var writer = trace_file.Writer.new(roster)
   for event in all { writer.add(event) }
   file = writer.finish()
-  index.build(trace_file.open(file), core_holders)
+  index.build(trace_file.open(file), core_holders, unfinished)
 }
