@@ -22,7 +22,8 @@ pub fn explain<E>(index: Index, request: Request, add: fn([u8]) fails E) {
   // The thread can't have run while it waited for a core, even if that core's holder is unknown.
   may_have_run_longer = path.pieces.any(piece => piece.state is :unknown)
 
-  add("Request {request.id} took {counted(duration, "tick")}, ")
+  verb = if request.is_unfinished { "is unfinished after" } else { "took" }
+  add("Request {request.id} {verb} {counted(duration, "tick")}, ")
   add("from {request.begin.with_commas()} to {request.end.with_commas()}. ")
   add("Its own thread, {index.actors[request.thread].name}, ran for ")
   add("{if may_have_run_longer { "at least " } else { "" }}{own_ticks.with_commas()}.\n")
@@ -142,6 +143,11 @@ fn losses_text(index: Index) -> Text {
   if losses.unstopped_actors > 0 {
     text.add("Threads, locks and devices whose recording ends without a stop: ")
     text.add("{losses.unstopped_actors.with_commas()}.\n")
+  }
+
+  unfinished = index.unfinished_count()
+  if unfinished > 0 {
+    text.add("Requests unfinished when the recording stopped: {unfinished.with_commas()}.\n")
   }
 
   if not index.incomplete.is_empty() {

@@ -12,8 +12,8 @@ fn explanation_of(built: Index, request: Request) -> Text {
   output.utf8_lossy()
 }
 
-fn explanation(text: Str, core_holders: Bool = false) -> Text {
-  built = index_of(text, core_holders)
+fn explanation(text: Str, core_holders: Bool = false, unfinished: Bool = false) -> Text {
+  built = index_of(text, core_holders, unfinished)
   explanation_of(built, built.requests[0])
 }
 
@@ -75,6 +75,47 @@ test "a request of no ticks has no tables" {
     == "Request 1 took 0 ticks, from 4 to 4. Its own thread, a, ran for 0.\n"
 }
 
+test "unfinished requests are counted after the other losses, and before those left out" {
+  expect explanation(
+    """
+      thread a
+      thread b
+      3 a lost 2
+      3 a begin 1
+      3 b begin 2
+      4 a stop
+      """,
+    unfinished: true,
+  ) == """
+    Request 1 is unfinished after 1 tick, from 3 to 4. Its own thread, a, ran for 1.
+
+    after  ticks  critical path
+        0      1  a: running
+
+     share  ticks  cause
+    100.0%      1  own thread: running
+
+    Events known to be missing: 2.
+    Threads, locks and devices whose recording ends without a stop: 1.
+    Requests unfinished when the recording stopped: 1.
+    Requests left out, for want of a matching begin and end: 1.
+
+    """
+}
+
+test "a count of unfinished requests can stand alone, and isn't printed if there are none" {
+  begins = List.filled_by(1000, id => "4 a begin {id}\n").join("")
+  expect explanation("thread a\n{begins}4 stop", unfinished: true) == """
+    Request 0 is unfinished after 0 ticks, from 4 to 4. Its own thread, a, ran for 0.
+
+    Requests unfinished when the recording stopped: 1,000.
+
+    """
+
+  expect explanation("thread a\n4 a begin 1\n4 a end 1\n4 stop", unfinished: true)
+    == "Request 1 took 0 ticks, from 4 to 4. Its own thread, a, ran for 0.\n"
+}
+
 // The lines of a table below its heading, each as its first two columns and the rest.
 fn rows_of(paragraph: Str) -> List<(Text, Text, Text)> {
   paragraph.lines()[1..].map(line => {
@@ -131,7 +172,7 @@ test "what's printed for each tick and each cause is what a plain model says" (s
   core_holders = each(false, true)
   whole = if core_holders { random_core_events(seed) } else { random_events(seed) }
   all = with_losses(whole, seed, each(0, 10))
-  built = index_of_events(random_roster(), all, core_holders)
+  built = index_of_events(random_roster(), all, core_holders, unfinished: each(false, true))
   for request in built.requests.filter(request => request.end > request.begin) {
     duration = request.end - request.begin
     blames = List.filled_by(duration, i => if core_holders {
@@ -145,8 +186,10 @@ test "what's printed for each tick and each cause is what a plain model says" (s
 
     own_ticks = blames.count(blame => blame.chain.size == 1 and blame.state is :running)
     hedge = if blames.any(blame => blame.state is :unknown) { "at least " } else { "" }
+    has_end = all.any(event => event.change == :end(request.id))
+    verb = if has_end { "took" } else { "is unfinished after" }
     expect paragraphs[0]
-      == "Request {request.id} took {duration.with_noun("tick", "ticks")}, "
+      == "Request {request.id} {verb} {duration.with_noun("tick", "ticks")}, "
         + "from {request.begin} to {request.end}. "
         + "Its own thread, thread/{request.thread}, ran for {hedge}{own_ticks}."
 
