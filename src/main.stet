@@ -28,12 +28,14 @@ type Command =
 
 data Detail {
   core_holders: Bool,  // say who had the core that a thread was waiting for
+  unfinished: Bool,    // include requests that were still going when the recording stopped
 }
 
 data Selection {
   slowest: ranking.Percent?,  // look at this share of the requests, and not the slowest 1%
   at_least: Tick?,            // or look at those that took this long
   core_holders: Bool,         // say who had the core that a thread was waiting for
+  unfinished: Bool,           // include requests that were still going when the recording stopped
 } where slowest is none or at_least is none, "give --slowest or --at-least, but not both"
 
 data Simulation {
@@ -74,13 +76,13 @@ fn report_damage(pages: Int) -> u8 {
   complain(exit_damaged, "skipped {pages.with_noun("damaged page", "damaged pages")}")
 }
 
-fn load_index(source: cli.FileOrDash, core_holders: Bool) -> Index {
+fn load_index(source: cli.FileOrDash, core_holders: Bool, unfinished: Bool) -> Index {
   file = read_all(source)
-  index.build(trace_file.open(file), core_holders)
+  index.build(trace_file.open(file), core_holders, unfinished)
 }
 
 fn explain(source: cli.FileOrDash, id: RequestId?, detail: Detail) -> u8 {
-  loaded = load_index(source, detail.core_holders)
+  loaded = load_index(source, detail.core_holders, detail.unfinished)
   request = (if id is some(wanted) { loaded.request(wanted) } else { loaded.slowest() }) catch e {
     _ = report_damage(loaded.losses.damaged_pages)  // The request may have been in one of them.
     fail e
@@ -97,7 +99,7 @@ fn rank(source: cli.FileOrDash, selection: Selection) -> u8 {
     :slowest(selection.slowest else default_slowest_percent)
   }
 
-  loaded = load_index(source, selection.core_holders)
+  loaded = load_index(source, selection.core_holders, selection.unfinished)
   text = report.ranking_text(loaded, ranking.rank(loaded, slowness))
   io.with_stdout(add => add(text))
   report_damage(loaded.losses.damaged_pages)

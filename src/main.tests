@@ -8,6 +8,7 @@ const tiny = "thread t\n0 t alarm\n5 t run 0\n9 t stop\n"
 
 const slow_second: [u8] = embed "../examples/slow-second.txt"
 const busy_cores: [u8] = embed "../examples/busy-cores.txt"
+const hung: [u8] = embed "../examples/hung.txt"
 
 fn with_tool(scene: fn()) {
   scenarios.run(main, autostart: false, files: [("tiny.txt", tiny)], scene)
@@ -153,7 +154,8 @@ test "explain and rank carry on past a damaged page" with scenarios {
     var file = workload.record(workload.Plan { requests: 200, cores: 4, loss: 0, seed: 1 })
     file[file.size / 2] ^= 1
     write_file("trace", file)
-    outcome = run_command("{each("explain", "rank")} trace {each("", "--core-holders")}")
+    outcome =
+      run_command("{each("explain", "rank")} trace {each("", "--core-holders", "--unfinished")}")
     expect outcome.exit_code == 3 and outcome.stderr == "blocked: skipped 1 damaged page\n"
     expect outcome.stdout.contains("Events known to be missing: ")
   })
@@ -358,12 +360,167 @@ test "--core-holders names a sole holder despite losses, and no other" with scen
   })
 }
 
-test "other commands refuse --core-holders" with scenarios {
+test "other commands refuse --core-holders and --unfinished" with scenarios {
   with_tool(() => {
     write_file("trace", trace_text.pack(tiny))
     command = each("dump trace", "pack tiny.txt -o out", "simulate -o out --requests 1")
-    outcome = run_command("{command} --core-holders")
+    option = each("--core-holders", "--unfinished")
+    outcome = run_command("{command} {option}")
     expect outcome.exit_code == 2 and outcome.stdout == ""
-    expect outcome.stderr.contains("--core-holders") and read_file_bytes("out") is none
+    expect outcome.stderr.contains(option) and read_file_bytes("out") is none
+  })
+}
+
+test "without --unfinished, a stuck request is left out" with scenarios {
+  with_tool(() => {
+    write_file("hung.trace", trace_text.pack(hung))
+    expect run_command("explain hung.trace") == CommandResult {
+      stdout: """
+        Request 1 took 40 ticks, from 0 to 40. Its own thread, handler/1, ran for 40.
+
+        after  ticks  critical path
+            0     40  handler/1: running
+
+         share  ticks  cause
+        100.0%     40  own thread: running
+
+        Threads, locks and devices whose recording ends without a stop: 1.
+        Requests left out, for want of a matching begin and end: 3.
+
+        """,
+    }
+
+    expect run_command("explain hung.trace 2")
+      == failure(1, "request 2 can't be explained, because its end event is missing")
+  })
+}
+
+test "--unfinished explains and ranks the requests that were still going" with scenarios {
+  with_tool(() => {
+    write_file("hung.trace", trace_text.pack(hung))
+    expect run_command("explain hung.trace --unfinished") == CommandResult {
+      stdout: """
+        Request 2 is unfinished after 1,000 ticks, from 100 to 1,100. Its own thread, handler/1, ran for at least 50.
+
+        after  ticks  critical path
+            0     20  handler/1: running
+           20    700  handler/1 > lock index > compactor > disk: serving compactor
+          720     50  handler/1 > lock index > compactor: running
+          770     30  handler/1: running
+          800    200  handler/1: unknown
+
+        share  ticks  cause
+        70.0%    700  disk: serving compactor, behind lock index
+        20.0%    200  unknown
+         5.0%     50  own thread: running
+         5.0%     50  compactor: running, behind lock index
+
+        Threads, locks and devices whose recording ends without a stop: 1.
+        Requests unfinished when the recording stopped: 2.
+        Requests left out, for want of a matching begin and end: 1.
+
+        """,
+    }
+
+    expect run_command("explain hung.trace 3 --unfinished --core-holders") == CommandResult {
+      stdout: """
+        Request 3 is unfinished after 500 ticks, from 300 to 800. Its own thread, handler/2, ran for 40.
+
+        after  ticks  critical path
+            0     10  handler/2: running
+           10    300  handler/2 > core 1: taken by batch
+          310     30  handler/2: running
+          340    160  handler/2: waiting for a core
+
+        share  ticks  cause
+        60.0%    300  a core: taken by batch
+        32.0%    160  own thread: waiting for a core
+         8.0%     40  own thread: running
+
+        Threads, locks and devices whose recording ends without a stop: 1.
+        Requests unfinished when the recording stopped: 2.
+        Requests left out, for want of a matching begin and end: 1.
+
+        """,
+    }
+
+    expect run_command("rank hung.trace --unfinished --at-least 100") == CommandResult {
+      stdout: """
+        2 of 3 requests took at least 100 ticks.
+
+        share  requests  ticks  worst id  cause
+        46.0%         1    460         3  own thread: waiting for a core
+        35.0%         1    700         2  disk: serving compactor, behind lock index
+        10.0%         1    200         2  unknown
+         6.5%         2     90         2  own thread: running
+         2.5%         1     50         2  compactor: running, behind lock index
+
+        Threads, locks and devices whose recording ends without a stop: 1.
+        Requests unfinished when the recording stopped: 2.
+        Requests left out, for want of a matching begin and end: 1.
+
+        """,
+    }
+  })
+}
+
+test "--unfinished leaves a finished request alone, and one whose thread has no stop out"
+    with scenarios {
+  with_tool(() => {
+    write_file("hung.trace", trace_text.pack(hung))
+    expect run_command("explain hung.trace 1 --unfinished") == CommandResult {
+      stdout: """
+        Request 1 took 40 ticks, from 0 to 40. Its own thread, handler/1, ran for 40.
+
+        after  ticks  critical path
+            0     40  handler/1: running
+
+         share  ticks  cause
+        100.0%     40  own thread: running
+
+        Threads, locks and devices whose recording ends without a stop: 1.
+        Requests unfinished when the recording stopped: 2.
+        Requests left out, for want of a matching begin and end: 1.
+
+        """,
+    }
+
+    expect run_command("explain hung.trace 4 --unfinished")
+      == failure(1, "request 4 can't be explained, because its end event is missing")
+  })
+}
+
+test "a quick request whose end was lost isn't blamed for what its thread did next" with scenarios {
+  with_tool(() => {
+    file = trace_text.pack("""
+      thread t
+      0 t begin 1
+      5 t lost 1  # its end
+      5 t sleep
+      900 t alarm
+      900 t run 0
+      900 t begin 2
+      910 t preempt
+      920 t run 0
+      930 stop
+      """)
+
+    write_file("trace", file)
+    expect run_command("explain trace 1 --unfinished")
+      == failure(1, "request 1 can't be explained, because its end event is missing")
+    expect run_command("rank trace --slowest 100 --unfinished --core-holders") == CommandResult {
+      stdout: """
+        1 of 1 request took at least 30 ticks.
+
+        share  requests  ticks  worst id  cause
+        66.7%         1     20         2  own thread: running
+        33.3%         1     10         2  a core: idle
+
+        Events known to be missing: 1.
+        Requests unfinished when the recording stopped: 1.
+        Requests left out, for want of a matching begin and end: 1.
+
+        """,
+    }
   })
 }
