@@ -37,6 +37,17 @@ pub spec fn are_in_order(events: [Event]) -> Bool {
   }
 }
 
+// Whether no actor has an event after its stop.
+pub spec fn stops_come_last(events: [Event]) -> Bool {
+  every stop in events {
+    every event in events {
+      if stop.change is :stop and event.actor == stop.actor {
+        event == stop or event.serial < stop.serial
+      }
+    }
+  }
+}
+
 // Whether all that the event names is in a roster of this size.
 pub spec fn is_declared(event: Event, actor_count: Int) -> Bool {
   event.actor < actor_count
@@ -95,12 +106,13 @@ pub type Checker {
   pub readonly now: Tick = 0,
   pub readonly admitted: ProofOnly<List<Event>> = proof_only([]),
 }
-  claim are_in_order(@admitted)
+  claim are_in_order(@admitted) and stops_come_last(@admitted)
   claim every event in @admitted {
     is_declared(event, @progress.size)
       and event.tick <= @now
       and @progress[event.actor].last_serial is some(last)
       and event.serial <= last
+      and if event.change is :stop { @progress[event.actor].is_stopped }
   }
 
 pub spec fn Checker.actor_count(self) -> Int { @progress.size }

@@ -5,7 +5,7 @@ part proofs/index
 import ./cores { Cores, Tracker }
 import ./events {
   Actor, ActorId, Event, RequestId, Tick, are_in_order, events_for, events_of, is_declared,
-  max_actors,
+  max_actors, stops_come_last,
 }
 import ./timeline { Builder, Timeline, agrees_with }
 import ./trace_file { Reader, Trace }
@@ -80,6 +80,7 @@ pub type Index {
 }
   claim @actors.size <= max_actors
   claim are_in_order(@events) and every event in @events { is_declared(event, @actors.size) }
+  claim stops_come_last(@events)
   claim @timelines.size == @actors.size and every id, line in @timelines {
     agrees_with(line.spans, Int.max_value(), @actors[id].kind, events_of(@events, id))
   }
@@ -155,6 +156,11 @@ pub fn build(trace: Trace, core_holders: Bool = false, unfinished: Bool = false)
       active.actors == actors and active.events == reader.checker.admitted
     }
 
+    invariant (watcher is not none) == unfinished
+    invariant if watcher is some(active) {
+      active.actor_count() == actors.size and active.events == reader.checker.admitted
+    }
+
     builders[event.actor].add(event)
     if edit tracker is some(active) { active.add(event) }
     if edit watcher is some(active) { active.add(event) }
@@ -208,6 +214,7 @@ fn pair_all(
   spec unfinished = watcher is not none
 
   proved require marks == marks_in(events) and are_in_order(events)
+  proved require if watcher is some(active) { active.events == events }
 
   claim never panics
   claim are_requests_of(result.0, events, unfinished)
@@ -227,7 +234,7 @@ fn pair_all(
     }
   } by {
     marks_match_events(events, request.id)
-    prove marks_for(marks, request.id).size == 2
+    prove marks_for(marks, request.id).size >= 1
     prove marks.has(marks_for(marks, request.id)[0])
   }
 
@@ -248,6 +255,7 @@ fn pair_all(
     }
 
     proof marks_match_events(events, group[0].id)
+    proof stop_follows_begin(events, group[0].id)
     prove are_alike(group, events_for(events, group[0].id).map(event => mark_of(event)))
     requests.push(pair_up(group, watcher) catch defect {
       incomplete.push((group[0].id, defect))

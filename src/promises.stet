@@ -1,7 +1,7 @@
 // What must never happen to someone who reads a critical path or a ranking. The code is proved to
 // follow its rules, such as the one in blame.stet, and these claims check those rules in turn.
 
-part proofs/core_promises, proofs/promises
+part proofs/core_promises, proofs/promises, proofs/unfinished_promises
 
 import ./blame {
   blame_at, chain_uses_up_actors, core_wait_at, count_outside, follow, following_adds_waits,
@@ -13,12 +13,13 @@ import ./cores {
   role_at, role_up_to,
 }
 import ./critical_path { path_for }
-import ./events { ActorId, Change, Event, events_for, events_of }
+import ./events { ActorId, Change, Event, are_in_order, events_for, events_of }
 import ./index { Index, Request }
 import ./ranking {
   Percent, Ranking, Slowness, Standing, at_least, is_earned, rank, votes_for, whole_vote,
 }
 import ./timeline { State, state_up_to }
+import ./unfinished { has_serial }
 
 // Whether these are an actor's events on either side of a tick, with none missing between them.
 pub spec fn surround(
@@ -141,6 +142,7 @@ pub proof fn losses_never_move_blame(whole: Index, lossy: Index, request: Reques
 }
 
 // Nor do lost events change a request's ticks or its thread, if the whole trace explains it too.
+// So one whose end was lost is never taken for unfinished.
 pub proof fn losses_never_move_request(whole: Index, lossy: Index, truth: Request, found: Request) {
   require whole.requests.has(truth) and lossy.requests.has(found) and found.id == truth.id
   require every event in lossy.events { whole.events.has(event) }
@@ -150,6 +152,8 @@ pub proof fn losses_never_move_request(whole: Index, lossy: Index, truth: Reques
   prove every event in events_for(lossy.events, found.id) {
     events_for(whole.events, found.id).has(event)
   }
+
+  if found.is_unfinished { unfinished_survives(whole, lossy, truth, found) }
 }
 
 // Whether the thread is running after a `run` on this core, with only begins and ends since, and

@@ -18,6 +18,18 @@ proof fn marks_match_events(events: [Event], id: Int) {
   claim if are_in_order(events) { are_in_order(events_for(events, id)) }
 }
 
+proof fn stop_follows_begin(events: [Event], id: Int) {
+  require are_in_order(events)
+
+  claim if events_for(events, id) is [first] and stop_after(first, events) is some(stop) {
+    first.tick <= stop
+  }
+
+  if events_for(events, id) is [first] {
+    prove events_of(events, first.actor).has(first) and are_in_order(events_of(events, first.actor))
+  }
+}
+
 // Only a request with two marks is explained, so only their order matters.
 spec fn are_alike(some_marks: [Mark], others: [Mark]) -> Bool {
   some_marks.size == others.size and (others.size != 2 or some_marks == others)
