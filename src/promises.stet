@@ -7,12 +7,12 @@ import ./blame {
   blame_at, chain_uses_up_actors, core_wait_at, count_outside, follow, following_adds_waits,
   state_at,
 }
-import ./causes { Cause, ticks_due_to }
+import ./causes { Cause, cause_at, ticks_due_to }
 import ./cores {
   CoreWait, Role, core_after, could_hold, holds, occupancy_counts_holders, recorded_occupancy,
   role_at, role_up_to,
 }
-import ./critical_path { path_for }
+import ./critical_path { covers_exactly, path_for }
 import ./events { ActorId, Change, Event, are_in_order, events_for, events_of }
 import ./index { Index, Request }
 import ./ranking {
@@ -256,6 +256,62 @@ pub proof fn losses_never_change_holder(whole: Index, lossy: Index, request: Req
     }
   } by {
     core_wait_survives(whole, lossy, request.thread, tick)
+  }
+}
+
+// The path of a request that has no end covers exactly the ticks from its begin to its own thread's
+// stop. No other request is called unfinished, and none is unless that was asked for.
+pub proof fn unfinished_path_ends_at_stop(index: Index, request: Request) {
+  require index.requests.has(request)
+
+  spec path = path_for(index, request)
+  claim request.is_unfinished == every event in index.events { event.change != :end(request.id) }
+  claim if request.is_unfinished {
+    index.includes_unfinished
+      and begin_and_stop(index, request) is some((begin, stop))
+      and begin.change == :begin(request.id)
+      and stop.change is :stop
+      and begin.actor == path.thread
+      and stop.actor == path.thread
+      and covers_exactly(path.pieces, begin.tick, stop.tick)
+  }
+
+  if begin_and_stop(index, request) is some((begin, stop)) {
+    prove index.events.has(begin) and index.events.has(stop)
+  }
+}
+
+// Taking in the unfinished requests keeps each finished one, with the same chain, state and core at
+// every tick of its path, and the same total for every cause.
+pub proof fn finished_request_stays(plain: Index, wider: Index, request: Request) {
+  require plain.requests.has(request) and not plain.includes_unfinished
+  require wider.actors == plain.actors and wider.events == plain.events
+  require (wider.cores is none) == (plain.cores is none)
+
+  claim wider.requests.has(request)
+
+  spec plain_path = path_for(plain, request)
+  spec path = path_for(wider, request)
+  claim every at, piece in path.pieces {
+    every plain_at, plain_piece in plain_path.pieces {
+      if max(piece.from, plain_piece.from) < min(piece.to, plain_piece.to) {
+        piece.state == plain_piece.state
+          and piece.link.chain == plain_piece.link.chain
+          and path.core_wait(at) == plain_path.core_wait(plain_at)
+      }
+    }
+  } by {
+    tick_is_the_same(plain, wider, request.thread, max(piece.from, plain_piece.from))
+  }
+
+  claim every cause: Cause {
+    ticks_due_to(cause, wider, request) == ticks_due_to(cause, plain, request)
+  } by {
+    prove every tick: Int {
+      cause_at(wider, request.thread, tick) == cause_at(plain, request.thread, tick)
+    } by {
+      tick_is_the_same(plain, wider, request.thread, tick)
+    }
   }
 }
 

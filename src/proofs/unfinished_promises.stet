@@ -2,7 +2,7 @@
 
 part of promises
 
-// Returns an unfinished request's two events.
+// Returns the first event that names a request, and the last event of its thread.
 spec fn begin_and_stop(index: Index, request: Request) -> (Event, Event)? {
   begin = try events_for(index.events, request.id).first()
   stop = try events_of(index.events, request.thread).last()
@@ -34,4 +34,14 @@ proof fn unfinished_survives(whole: Index, lossy: Index, truth: Request, found: 
     prove truth.is_unfinished
     prove events_of(whole.events, found.thread).last() == stop
   }
+}
+
+proof fn tick_is_the_same(one: Index, other: Index, thread: ActorId, tick: Int) {
+  require other.actors == one.actors and other.events == one.events
+  require (other.cores is none) == (one.cores is none)
+
+  claim blame_at(one, thread, tick) == blame_at(other, thread, tick)
+  claim core_wait_at(one, thread, tick) == core_wait_at(other, thread, tick)
+
+  blame_is_the_same(one, other, [thread], tick)
 }
