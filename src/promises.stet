@@ -275,10 +275,6 @@ pub proof fn unfinished_path_ends_at_stop(index: Index, request: Request) {
       and stop.actor == path.thread
       and covers_exactly(path.pieces, begin.tick, stop.tick)
   }
-
-  if begin_and_stop(index, request) is some((begin, stop)) {
-    prove index.events.has(begin) and index.events.has(stop)
-  }
 }
 
 // Taking in the unfinished requests keeps each finished one, with the same chain, state and core at
@@ -309,8 +305,6 @@ pub proof fn finished_request_stays(plain: Index, wider: Index, request: Request
   } by {
     prove every tick: Int {
       cause_at(wider, request.thread, tick) == cause_at(plain, request.thread, tick)
-    } by {
-      tick_is_the_same(plain, wider, request.thread, tick)
     }
   }
 }

@@ -24,10 +24,6 @@ proof fn stop_follows_begin(events: [Event], id: Int) {
   claim if events_for(events, id) is [first] and stop_after(first, events) is some(stop) {
     first.tick <= stop
   }
-
-  if events_for(events, id) is [first] {
-    prove events_of(events, first.actor).has(first) and are_in_order(events_of(events, first.actor))
-  }
 }
 
 // Only a request with two marks is explained, so only their order matters.

@@ -42,6 +42,4 @@ proof fn tick_is_the_same(one: Index, other: Index, thread: ActorId, tick: Int) 
 
   claim blame_at(one, thread, tick) == blame_at(other, thread, tick)
   claim core_wait_at(one, thread, tick) == core_wait_at(other, thread, tick)
-
-  blame_is_the_same(one, other, [thread], tick)
 }
