@@ -115,3 +115,15 @@ test "however many cores, threads and losses it has, a trace's cores take 50 tim
     33.3%         1  4,000         1  a core: idle
     """)
 }
+
+test "a trace of nothing but unfinished requests is explained and ranked in 50 times its size" {
+  begins = List.filled_by(each(1, 20_000), id => "0 main begin {id}\n")
+  file = trace_text.pack("thread main\n{begins.join("")}9 stop")
+  text = tasks.isolated(limits: tasks.Limits { memory: (256 << 10) + 50 * file.size }, () => {
+    built = index.build(trace_file.open(file), unfinished: true)
+    report.explain(built, built.slowest(), _ => {})
+    report.ranking_text(built, ranking.rank(built, :slowest(100)))
+  })
+
+  expect text.ends_with("when the recording stopped: {begins.size.with_commas()}.\n")
+}

@@ -48,3 +48,20 @@ awk -v n=200000 'BEGIN {
   print 2 * n " waiter run 0\n" 2 * n " waiter end 1\n" 2 * n " stop"
 }' | "$PROGRAM" pack - -o crowd
 "$PROGRAM" explain crowd --core-holders | grep -q ' 400,000  waiter > core 0: unknown$'
+
+# Where every request has finished or lost its end, --unfinished changes nothing.
+"$PROGRAM" simulate -o trace --requests 1000000 --loss 1
+"$PROGRAM" rank trace > plain
+grep -q '^Requests left out' plain
+"$PROGRAM" rank trace --unfinished | diff plain -
+
+# Each of 200,000 threads begins a request that's still waiting for a core at the stop.
+awk -v n=200000 'BEGIN {
+  for (i = 0; i < n; i++) print "thread t/" i
+  for (i = 0; i < n; i++) print i " t/" i " begin " i "\n" i " t/" i " preempt"
+  print n " stop"
+}' | "$PROGRAM" pack - -o stuck
+"$PROGRAM" explain stuck --unfinished | grep -q '^Request 0 is unfinished after 200,000 ticks'
+"$PROGRAM" rank stuck --slowest 100 --unfinished --core-holders > all
+grep -q '^100.0%   200,000  20,000,100,000  .* own thread: waiting for a core$' all
+grep -qx 'Requests unfinished when the recording stopped: 200,000\.' all
