@@ -87,6 +87,37 @@ A wait that ends in a stop stays "waiting for a core". Among the causes, all cor
 
 There's one exception here to the rule that lost events only turn blame into unknown. Two holders contradict each other, so losing the events of one may get the other named.
 
+## The request that never finished
+If you stop a recording because a request is stuck, that request has no `end`, so it's left out. With `--unfinished`, `explain` and `rank` count it as lasting from its `begin` up to its own thread's `stop`:
+
+    tmp/blocked pack examples/hung.txt -o tmp/hung.trace
+    tmp/blocked explain tmp/hung.trace --unfinished
+
+```
+Request 2 is unfinished after 1,000 ticks, from 100 to 1,100. Its own thread, handler/1, ran for at least 50.
+
+after  ticks  critical path
+    0     20  handler/1: running
+   20    700  handler/1 > lock index > compactor > disk: serving compactor
+  720     50  handler/1 > lock index > compactor: running
+  770     30  handler/1: running
+  800    200  handler/1: unknown
+
+share  ticks  cause
+70.0%    700  disk: serving compactor, behind lock index
+20.0%    200  unknown
+ 5.0%     50  own thread: running
+ 5.0%     50  compactor: running, behind lock index
+
+Threads, locks and devices whose recording ends without a stop: 1.
+Requests unfinished when the recording stopped: 2.
+Requests left out, for want of a matching begin and end: 1.
+```
+
+It's then a request like any other. It can be asked for by id, be picked as the slowest, and be counted and ranked, with or without `--core-holders`. Its ticks are blamed by the same rules, so a sleep that lasts until the stop is unknown, since there's no wakeup to follow.
+
+A request is unfinished only if it began once and is known to have been going at the stop. It's still left out if its thread has no `stop`, or lost an event between the `begin` and the `stop`, since that event may have been its `end`.
+
 ## Commands
 | Command | What it does |
 |-|-|
@@ -96,7 +127,7 @@ There's one exception here to the rule that lost events only turn blame into unk
 | `dump TRACE` | Prints a trace as text |
 | `pack TEXT -o TRACE` | Turns that text back into a trace |
 
-Only `explain` and `rank` take `--core-holders`. An input of `-` is standard input. The exit code is 1 for an invalid trace or a request that can't be explained, 2 for a wrong option or a file that can't be read or written, and 3 if the answer was printed but damaged pages had to be skipped. A closed pipe ends the command quietly, with 141.
+Only `explain` and `rank` take `--core-holders` and `--unfinished`. An input of `-` is standard input. The exit code is 1 for an invalid trace or a request that can't be explained, 2 for a wrong option or a file that can't be read or written, and 3 if the answer was printed but damaged pages had to be skipped. A closed pipe ends the command quietly, with 141.
 
 ## Traces
 A trace declares its threads, locks and devices, and then lists their events in order of time. In text, an event is `TICK NAME EVENT`, as in [the example](examples/slow-second.txt).
@@ -114,18 +145,19 @@ In the binary form, each thread, lock and device numbers its own events, so a lo
 
 The whole index is kept in memory. On four cores, ranking a 443 MB trace with 59 million events and 5 million requests takes about 4 seconds and 1.5 GB. Memory grows in proportion to the trace, plus the table of causes that's printed, which repeats their names. With `--core-holders`, that ranking takes about 1.5 times as long and 1.8 GB, and memory grows in the same way, however many threads and cores there are.
 
-Time can grow with the square of the trace, since each slow request's path is walked by itself, and each wait is followed to the end of its chain. Ranking 20,000 requests that all queue for one lock takes 2 seconds. One request that switches 8,000 times between chains that are 8,000 threads deep takes 1 second, and `explain` prints each of those chains in full. With `--core-holders`, requests that all wait for one core are slow in the same way as those that queue for one lock.
+Time can grow with the square of the trace, since each slow request's path is walked by itself, and each wait is followed to the end of its chain. Ranking 20,000 requests that all queue for one lock takes 2 seconds. One request that switches 8,000 times between chains that are 8,000 threads deep takes 1 second, and `explain` prints each of those chains in full. With `--core-holders`, requests that all wait for one core are slow in the same way as those that queue for one lock. With `--unfinished`, so are many requests that one thread never ends, since each lasts until its stop.
 
 ## What's proved, and what's tested
 The proofs start at the events that are decoded from a trace, and stop at the path, the totals and the ranking, before those are put into words. They take the events at their word: a wakeup names what the thread was waiting for, and a lost event leaves a gap in the numbers.
 
 Proved, for every trace:
-- **Requests.** A request's begin, end and thread are those of its own two events. Every id that begins once and then ends once, on one thread, is a request, and no other is.
+- **Requests.** A request's begin, end and thread are those of its own two events. Every id that begins once and then ends once, on one thread, is a request, and without `--unfinished` no other is.
+- **Unfinished requests.** `--unfinished` adds just the ids that begin once and never end, on a thread that has a stop and no event missing between the two. The path of each covers exactly the ticks from that begin to that stop. Each finished request is still there, with the same chain, state and core at every tick, and the same totals. All the other points in this list hold either way.
 - **Coverage.** A critical path's pieces cover the request's duration exactly, with no gap or overlap.
 - **Blame.** Every tick of a piece has the chain and the state that the events give it, by the short rule in [src/blame.stet](src/blame.stet).
 - **No bystanders.** A chain begins with the request's own thread. At each tick, each later member either ended the sleep that the one before it was in, or held the lock that comes before it.
 - **Unknown time.** If missing events hide a tick of any thread, lock or device on the chain, that tick is labeled unknown. And the last member of a chain is never said to be doing what its own next event rules out, such as being free just before a release.
-- **Losses.** If a request is explained both with and without some events, it has the same begin and end, and each of its ticks keeps its chain and state or becomes unknown. A reused id can escape this, as NOTES.md says.
+- **Losses.** If a request is explained both with and without some events, it has the same begin and end, and each of its ticks keeps its chain and state or becomes unknown. So a request whose end was lost is never taken for unfinished. A reused id can escape this, as NOTES.md says.
 - **Cores.** With `--core-holders`, each tick of a wait has the core and the holder that the events give it, by the rule in [src/cores.stet](src/cores.stet). The core is the one that the waiting thread got next. A thread is named only if its own events put it on that core then. A core is called idle only if missing events hide no thread, and each running thread is on another core.
 - **Nothing else moves.** On the same events, each tick has the same chain of threads, locks and devices, and the same state, with the option and without it. Only a wait for a core gets a core. All the other points in this list hold either way.
 - **Losses and cores.** With fewer events, a wait's tick keeps its core and its holder, or stays idle, or becomes unknown. The one exception is a core with two or more holders, where one of them may get named.
@@ -134,14 +166,15 @@ Proved, for every trace:
 - **Freak delays.** A cause that delayed just one slow request comes below one that took at least P% of each of N, if N × P is over 100.
 - **No crash or hang.** Whatever a file's bytes, decoding it, indexing it and finding a path can't panic, and come to an end. Adding up a path can't panic either. That's short of running out of memory, and says nothing of how long it takes.
 
-The claims that check the rules themselves, on bystanders, unknown time, losses, cores and freak delays, are in [src/promises.stet](src/promises.stet).
+The claims that check the rules themselves, on bystanders, unknown time, losses, cores, unfinished requests and freak delays, are in [src/promises.stet](src/promises.stet).
 
 Only tested:
 - That the rule for blame matches what really happened. Each tick is compared with what held the request up inside the simulated machine, and each core's holder with the thread that really had it.
 - That decoding gives back the events that were written. Damage is tested to be refused or reported, and never to make up an event.
 - All that's printed: each piece and total is compared with a plain model on random traces, and the ranking's table with worked examples. That includes that core lines which touch and read the same are one line, and that `--core-holders` leaves the first line of `explain` alone.
+- That `--unfinished` breaks a finished request's path into the same lines, and the words and the closing line that it adds.
 - The order of causes that tie, the counts of what's missing, and why a request was left out.
-- That memory is in proportion to the trace, on traces with deep chains, many requests, many causes, and many cores, threads and losses.
+- That memory is in proportion to the trace, on traces with deep chains, many requests, finished or not, many causes, and many cores, threads and losses.
 - The command line, its options and its exit codes, the text form, `simulate`, and that every command finishes.
 
 Checked at run time: the indexes and arithmetic in printing, `pack`, `dump` and `simulate`, and in gathering the ranking's votes, which would overflow at 9 billion slow requests.
