@@ -148,23 +148,23 @@ The whole index is kept in memory. On four cores, ranking a 443 MB trace with 59
 Time can grow with the square of the trace, since each slow request's path is walked by itself, and each wait is followed to the end of its chain. Ranking 20,000 requests that all queue for one lock takes 2 seconds. One request that switches 8,000 times between chains that are 8,000 threads deep takes 1 second, and `explain` prints each of those chains in full. With `--core-holders`, requests that all wait for one core are slow in the same way as those that queue for one lock. With `--unfinished`, so are many requests that one thread never ends, since each lasts until its stop.
 
 ## What's proved, and what's tested
-The proofs start at the events that are decoded from a trace, and stop at the path, the totals and the ranking, before those are put into words. They take the events at their word: a wakeup names what the thread was waiting for, and a lost event leaves a gap in the numbers.
+The proofs start at the events that are decoded from a trace, and stop at the path, the totals and the ranking, before those are put into words. They take the events at their word: a wakeup names what the thread was waiting for, and a lost event leaves a gap in the numbers. A tick's *chain* is who waited for whom, such as `handler > worker`, and its *state* is what the last of them was doing.
 
-Proved, for every trace:
+Proved, for every trace, with or without `--core-holders` and `--unfinished`:
 - **Requests.** A request's begin, end and thread are those of its own two events. Every id that begins once and then ends once, on one thread, is a request, and without `--unfinished` no other is.
-- **Unfinished requests.** `--unfinished` adds just the ids that begin once and never end, on a thread that has a stop and no event missing between the two. The path of each covers exactly the ticks from that begin to that stop. Each finished request is still there, with the same chain, state and core at every tick, and the same totals. All the other points in this list hold either way.
+- **Unfinished requests.** `--unfinished` adds just the ids that begin once and never end, on a thread that has a stop and no event missing between the two. The path of each covers exactly the ticks from that begin to that stop. Each finished request is still there, with the same chain, state and core at every tick, and the same totals.
 - **Coverage.** A critical path's pieces cover the request's duration exactly, with no gap or overlap.
 - **Blame.** Every tick of a piece has the chain and the state that the events give it, by the short rule in [src/blame.stet](src/blame.stet).
 - **No bystanders.** A chain begins with the request's own thread. At each tick, each later member either ended the sleep that the one before it was in, or held the lock that comes before it.
 - **Unknown time.** If missing events hide a tick of any thread, lock or device on the chain, that tick is labeled unknown. And the last member of a chain is never said to be doing what its own next event rules out, such as being free just before a release.
-- **Losses.** If a request is explained both with and without some events, it has the same begin and end, and each of its ticks keeps its chain and state or becomes unknown. So a request whose end was lost is never taken for unfinished. A reused id can escape this, as NOTES.md says.
+- **Losses.** When events are lost, a request is either left out or keeps its begin and end, so a finished one is never taken for unfinished. Each of its ticks keeps its chain and state, or becomes unknown. This is proved only for requests that would be explained if nothing were lost. Losses can make two uses of an id look like one long request, or make a request that ended on another thread look unfinished.
 - **Cores.** With `--core-holders`, each tick of a wait has the core and the holder that the events give it, by the rule in [src/cores.stet](src/cores.stet). The core is the one that the waiting thread got next. A thread is named only if its own events put it on that core then. A core is called idle only if missing events hide no thread, and each running thread is on another core.
-- **Nothing else moves.** On the same events, each tick has the same chain of threads, locks and devices, and the same state, with the option and without it. Only a wait for a core gets a core. All the other points in this list hold either way.
-- **Losses and cores.** With fewer events, a wait's tick keeps its core and its holder, or stays idle, or becomes unknown. The one exception is a core with two or more holders, where one of them may get named.
+- **Nothing else moves.** `--core-holders` changes no tick's chain or state. It only adds a core to the ticks that were waiting for one.
+- **Losses and cores.** When events are lost, each tick of a wait for a core keeps its core and its holder, or stays idle, or becomes unknown. The one exception is a core with two or more holders, where one of them may get named.
 - **Totals.** A request's total for each cause is the number of its ticks that have that cause, and the totals add up to its duration.
-- **Ranking.** The slow requests are those that the option asks for, and each of their ticks is counted once, for its own cause. Every cause that delayed one is listed once, in order of its votes, with the right votes, ticks, number of requests and worst id. A request's vote is split into a billion parts, rounded down.
-- **Freak delays.** A cause that delayed just one slow request comes below one that took at least P% of each of N, if N × P is over 100.
-- **No crash or hang.** Whatever a file's bytes, decoding it, indexing it and finding a path can't panic, and come to an end. Adding up a path can't panic either. That's short of running out of memory, and says nothing of how long it takes.
+- **Ranking.** The slow requests are those that `--slowest` or `--at-least` asks for, and each of their ticks is counted once, for its own cause. Every cause that delayed one is listed once, largest share first, with the right ticks, number of requests and worst id. Its part of each request is rounded down to a billionth, which can break an exact tie. Adding up those parts is proved, and turning the sum into a percentage is only tested.
+- **Freak delays.** A cause that delayed just one slow request comes below one that took at least P% of each of N slow requests, if N × P is over 100: say, 2% of each of 51. Requests that aren't slow don't count, so in a trace of 100 requests, the slowest 1% may be just the freak.
+- **No crash or hang.** Whatever a file's bytes, decoding it, indexing it and finding a path can't panic, and come to an end. Adding up a path can't panic either. They can still run out of memory, or take a long time.
 
 The claims that check the rules themselves, on bystanders, unknown time, losses, cores, unfinished requests and freak delays, are in [src/promises.stet](src/promises.stet).
 
@@ -177,4 +177,4 @@ Only tested:
 - That memory is in proportion to the trace, on traces with deep chains, many requests, finished or not, many causes, and many cores, threads and losses.
 - The command line, its options and its exit codes, the text form, `simulate`, and that every command finishes.
 
-Checked at run time: the indexes and arithmetic in printing, `pack`, `dump` and `simulate`, and in gathering the ranking's votes, which would overflow at 9 billion slow requests.
+Checked at run time: the indexes and arithmetic in printing, `pack`, `dump` and `simulate`, and in adding up the ranking's shares, which would overflow at 9 billion slow requests.
