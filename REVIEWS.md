@@ -23,3 +23,29 @@ Each of these was seen, and could hurt or puzzle a user. None is counted as a bu
 9. **A trace that's cut exactly between two pages exits with 0.** `rank` says only that recordings end without a stop, and `dump` says nothing.
 10. **Many requests that one busy thread never ends are slow to rank.** For 100,000 in a trace of 2.8 MB, `rank --unfinished` takes 0.8 s, and with `--at-least 1` it takes 31 s on four cores.
 11. **Two small things in the output.** Rounding can break an exact tie: with `--slowest 100`, a cause that took all of the last request comes above one that took 1/3 of the first and 2/3 of the second, though both show 33.3% and 3 ticks. And a circle of waits next to other unknown time can print as two lines in a row that read the same.
+
+## 2027-01-07, a second look at the same code (12efa71)
+No bug found. This review looked where the one above didn't.
+
+### What was tried
+- 20,000 text traces with wrong, huge or odd words, control bytes, and lines that were repeated, removed or cut. `pack` either refused one with a line number, or kept its events through `dump`, and then `explain` and `rank` ran without a panic.
+- 1,000 runs of `simulate`, on 1 to 60 cores. No core had two holders, every request ended, no tick was unknown, and `--loss` only removed events.
+- Files over 4 GB. A trace of 46 million requests was ranked in 14 s and 14 GB, and 4.6 GB of text went through `dump` and `pack` byte for byte. On five million requests, `--core-holders` stayed within twice the time and memory, with 1 core, 65,535 cores or half the events lost.
+- Whole pages that were repeated, swapped or removed, and 1,729 traces that begin as one run and go on as another. Each was refused, or its loss was reported.
+- Closed and non-blocking streams, named pipes, a socket, odd file names and option values, two writers of one file, and a kill while writing. The output file was always the old one or a whole new one.
+- A million ids, cores or names in patterns that could slow a hash table or a sort, and a name of 1 MB. Each took about a second or less.
+
+### For the owner to decide
+These go on from the list above, and are written in the same way. Each was seen, and is documented or could fairly be wanted.
+
+12. **A recording that starts on a busy machine gets wrong causes, with no warning.** Say that b took a lock before the recording, and hands it straight to a: `0 a begin 1; 0 a sleep; 900 l grant a; 900 a wake l; 900 a run 0; 910 a end 1; 910 stop`. The answer is 98.9% `lock l: free`. Likewise a disk that was already at work is `idle`, and so is a core whose holder has no event but its stop. NOTES.md gives the rule, but README.md doesn't tell a recorder to begin with who holds what. Should the time before a first event be unknown?
+13. **Ties can make every request slow, and bury the slow ones.** Of 1,000 requests, 991 take 10 ticks, and 9 wait 100,000 more for a disk. `rank` takes all 1,000 as the slowest 1%, and gives `own thread: running` 99.1% and the disk 0.9%. A coarse clock makes such ties likely. `--at-least` gets around it, but `--slowest 0.5` is refused.
+14. **A little damage can cost the whole trace.** In the default simulated trace, one page that's repeated, or two that are swapped, gets it all refused with exit code 1. So does one wrong byte in the header, or a page of eight 0xFF bytes and then zeros, which passes its checksum. Removing the byte at offset 5,000 loses 174 of the 175 pages, and a newline added at the end loses the last page, with every stop. All of these are reported.
+15. **Work that the request may not have needed can get the blame.**
+    - A device is blamed for whomever it serves until the wakeup, even after the request's own turn. `0 a begin 1; 0 a sleep; 0 disk grant a; 10 disk grant backup; 900 a wake disk; 900 a run 0; 900 a end 1; 900 stop` gives 98.9% `disk: serving backup`. A device that works on several operations at once would look like this.
+    - If a timer thread delivers the wakeup, its own waits are blamed, such as 800 ticks of `disk: serving backup` in a sleep of 900.
+    - Requests that overlap on one thread, as in an event loop, are each blamed on all of that thread's waits. Neither README.md nor NOTES.md mentions them.
+16. **A slow handoff of a lock is unknown, though nothing is missing.** `0 b run 1; 0 l grant b; 0 a begin 1; 0 a sleep; 10 l grant a; 900 a wake l; 900 a run 0; 900 a end 1; 900 stop` gives 98.9% `unknown`, and no closing line says why.
+17. **Grouping by the slash can merge causes or split one.** The devices dev/sda and dev/sdb are one cause, `dev`, so `rank` can't say which is slow. A pool named worker-0 to worker-49 is 50 causes of 1.9% each, below a timer at 3.8%. Named with slashes, it comes first, with 96.2%.
+18. **An event loop with many open requests is slow to rank.** For 200,000 equally long requests on one thread, in a trace of 8 MB, `rank` takes 1.6 s if 1,000 are open at a time, and 20 s if 10,000 are.
+19. **Two small things.** If a request's begin and end are both lost, `explain` says "the trace has no request 1", and doesn't mention that events are missing. And Ctrl-C while `simulate` writes can leave a hidden `.saving~` file, of 297 MB in one try, until that output is next written.
