@@ -524,3 +524,105 @@ test "a quick request whose end was lost isn't blamed for what its thread did ne
     }
   })
 }
+
+// A recording that began on a busy machine.
+const live = """
+  thread a
+  thread backup
+  lock l
+  device disk
+  device net
+  0 a run 0
+  0 a begin 1
+  10 a sleep
+  300 l grant a
+  300 a wake l
+  300 a run 0
+  310 l release
+  310 a sleep
+  400 disk grant a
+  450 disk release
+  450 a wake disk
+  450 a run 0
+  460 a sleep
+  490 a wake net
+  490 a run 0
+  500 a end 1
+  1000 a begin 2
+  1000 disk grant backup
+  1010 a sleep
+  1100 disk grant a
+  1120 disk grant backup
+  1300 disk grant a
+  1340 disk grant backup
+  1900 disk release
+  1950 a wake disk
+  1950 a run 0
+  2000 a end 2
+  3000 a begin 3
+  3000 disk grant backup
+  3010 a sleep
+  3100 a wake disk
+  3100 a run 0
+  3110 a sleep
+  3150 disk grant backup
+  3170 disk lost 1
+  3200 disk grant backup
+  3480 disk release
+  3480 a wake disk
+  3480 a run 0
+  3500 a end 3
+  4000 a lost 2
+  4100 stop
+  """
+
+test "a lock or a device that was busy when the recording began isn't called free or idle"
+    with scenarios {
+  with_tool(() => {
+    (kind, name) = each(("lock", "lock l"), ("device", "l"))
+    write_file("trace", trace_text.pack("""
+      thread a
+      {kind} l
+      0 a begin 1
+      0 a sleep
+      900 l grant a
+      900 a wake l
+      900 a run 0
+      910 a end 1
+      910 stop
+      """))
+
+    expect run_command("explain trace").stdout.contains("\n    0    900  a > {name}: unknown\n")
+  })
+}
+
+test "the time before a first event is unknown, unless that event is a stop" with scenarios {
+  with_tool(() => {
+    write_file("live.txt", live)
+    expect run_command("pack live.txt -o live.trace") == CommandResult {}
+    expect run_command("explain live.trace 1") == CommandResult {
+      stdout: """
+        Request 1 took 500 ticks, from 0 to 500. Its own thread, a, ran for at least 40.
+
+        after  ticks  critical path
+            0     10  a: running
+           10    290  a > lock l: unknown
+          300     10  a: running
+          310     90  a > disk: unknown
+          400     50  a > disk: serving a
+          450     10  a: running
+          460     30  a > net: idle
+          490     10  a: running
+
+        share  ticks  cause
+        76.0%    380  unknown
+        10.0%     50  disk: serving a
+         8.0%     40  own thread: running
+         6.0%     30  net: idle
+
+        Events known to be missing: 3.
+
+        """,
+    }
+  })
+}
