@@ -121,6 +121,29 @@ pub proof fn next_event_bears_out_blame(index: Index, request: Request) {
   }
 }
 
+// Whether the actor had been released by this tick, or nothing happened to it before its stop.
+pub spec fn is_shown_unowned(index: Index, actor: ActorId, tick: Int) -> Bool {
+  own = events_of(index.events, actor)
+  previous_event(own, tick)?.change == Change.release
+    or (own.first() is some(first) and first.serial == 0 and first.change is :stop)
+}
+
+// No lock is called free, and no device idle, on a guess at how things stood before the recording.
+pub proof fn nothing_is_free_on_a_guess(index: Index, request: Request) {
+  require index.requests.has(request)
+
+  spec path = path_for(index, request)
+  claim every piece in path.pieces {
+    every tick in piece.from..piece.to {
+      if piece.state is :idle {
+        piece.link.chain.last() is some(actor) and is_shown_unowned(index, actor, tick)
+      }
+    }
+  } by {
+    idle_is_shown(index, request.thread, tick)
+  }
+}
+
 // Whichever events are lost, each tick keeps its chain and its state, or else becomes unknown.
 pub proof fn losses_never_move_blame(whole: Index, lossy: Index, request: Request) {
   require whole.requests.has(request) and lossy.requests.has(request)

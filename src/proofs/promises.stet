@@ -95,6 +95,15 @@ proof fn blame_is_borne_out(index: Index, thread: ActorId, tick: Int) {
   following_adds_waits(index, [thread], tick)
 }
 
+proof fn idle_is_shown(index: Index, thread: ActorId, tick: Int) {
+  spec found = blame_at(index, thread, tick)
+  claim if found.state is :idle {
+    found.chain.last() is some(actor) and is_shown_unowned(index, actor, tick)
+  }
+
+  following_adds_waits(index, [thread], tick)
+}
+
 proof fn blame_survives(whole: Index, lossy: Index, start: [ActorId], tick: Int) {
   require has_fewer_events(lossy, whole) and not start.is_empty()
   decreases count_outside(start, lossy.actors.size)
