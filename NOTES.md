@@ -26,7 +26,7 @@
 - A wakeup is believed even if the waker's own events don't show it running then, so one that names the wrong thread gets that thread blamed.
 - A wait for a thread is blamed on all that the thread did during the wait, including jobs that were ahead in its queue. A wait for a lock is blamed on whoever held it at each tick.
 - A device ends the chain. The thread that it was serving is named, but not followed.
-- Before its event number 0, a thread counts as asleep, a lock as free and a device as idle. If that event rules this out, as a release does, the time before it is unknown.
+- Before its event number 0, a thread counts as asleep, unless that event rules this out. The time before a lock's or a device's event number 0 is unknown, unless that's its stop, when it was free or idle throughout.
 - Time is also unknown between two events that can't follow each other, such as a sleep and then a run or two releases, and where waits form a circle. A lock that's granted to a thread before that thread is woken makes such a circle.
 - A damaged page is skipped, and its events count as missing. A damaged header is refused, and so is an intact page with an event that's malformed, out of order or names the wrong kind of thing, or with anything but zeros after its last event.
 - A trace that's cut off exactly between two pages has no damaged page. It's reported as a recording without a stop.

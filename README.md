@@ -143,6 +143,8 @@ A trace declares its threads, locks and devices, and then lists their events in 
 
 In the binary form, each thread, lock and device numbers its own events, so a lost event leaves a gap, and the time around it is labeled unknown. So is the time after a last event. An event takes about 7 bytes, in pages of 4 KB that each have a checksum. The layout is at the top of [src/trace_file.stet](src/trace_file.stet).
 
+A recorder should begin by saying who holds each lock and device, with a `grant`, or that nobody does, with a `release`. The time before a lock's or a device's first event is unknown, unless that event is its `stop`.
+
 The whole index is kept in memory. On four cores, ranking a 443 MB trace with 59 million events and 5 million requests takes about 4 seconds and 1.5 GB. Memory grows in proportion to the trace, plus the table of causes that's printed, which repeats their names. With `--core-holders`, that ranking takes about 1.5 times as long and 1.8 GB, and memory grows in the same way, however many threads and cores there are.
 
 Time can grow with the square of the trace, since each slow request's path is walked by itself, and each wait is followed to the end of its chain. Ranking 20,000 requests that all queue for one lock takes 2 seconds. One request that switches 8,000 times between chains that are 8,000 threads deep takes 1 second, and `explain` prints each of those chains in full. With `--core-holders`, requests that all wait for one core are slow in the same way as those that queue for one lock. With `--unfinished`, so are many requests that one thread never ends, since each lasts until its stop.
@@ -156,7 +158,7 @@ Proved, for every trace, with or without `--core-holders` and `--unfinished`:
 - **Coverage.** A critical path's pieces cover the request's duration exactly, with no gap or overlap.
 - **Blame.** Every tick of a piece has the chain and the state that the events give it, by the short rule in [src/blame.stet](src/blame.stet).
 - **No bystanders.** A chain begins with the request's own thread. At each tick, each later member either ended the sleep that the one before it was in, or held the lock that comes before it.
-- **Unknown time.** If missing events hide a tick of any thread, lock or device on the chain, that tick is labeled unknown. And the last member of a chain is never said to be doing what its own next event rules out, such as being free just before a release.
+- **Unknown time.** If missing events hide a tick of any thread, lock or device on the chain, that tick is labeled unknown. And the last member of a chain is never said to be doing what its own next event rules out, such as being free just before a release. A lock is called free, or a device idle, only if its latest event was a release, or its event number 0 is its stop.
 - **Losses.** When events are lost, a request is either left out or keeps its begin and end, so a finished one is never taken for unfinished. Each of its ticks keeps its chain and state, or becomes unknown. This is proved only for requests that would be explained if nothing were lost. Losses can make two uses of an id look like one long request, or make a request that ended on another thread look unfinished.
 - **Cores.** With `--core-holders`, each tick of a wait has the core and the holder that the events give it, by the rule in [src/cores.stet](src/cores.stet). The core is the one that the waiting thread got next. A thread is named only if its own events put it on that core then. A core is called idle only if missing events hide no thread, and each running thread is on another core.
 - **Nothing else moves.** `--core-holders` changes no tick's chain or state. It only adds a core to the ticks that were waiting for one.

@@ -62,8 +62,8 @@ fn model_state(all: [Event], actor: ActorId, tick: Int) -> State {
   if after.serial != (before?.serial else -1) + 1 { return :unknown }
 
   if actor >= thread_count {
-    :grant(owner) = before?.change
-      else return if after.change is :release { :unknown } else { :idle }
+    last = before else return if after.change is :stop { :idle } else { :unknown }
+    :grant(owner) = last.change else return if after.change is :release { :unknown } else { :idle }
     return if lock_ids.has(actor) { :waiting_for(owner) } else { :serving(owner) }
   }
 

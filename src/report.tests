@@ -31,6 +31,7 @@ test "unknown time is shown where it fell, and the trace's losses are listed" {
     thread pool/1
     lock l
     device disk
+    0 l release
     0 a begin 1
     1 a sleep
     3 l grant pool/1

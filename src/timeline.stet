@@ -24,7 +24,11 @@ pub spec fn recorded_state(kind: Kind, events: [Event], tick: Int) -> State {
 pub spec fn state_up_to(kind: Kind, previous: Event?, next: Event) -> State {
   if next.serial != (previous?.serial else -1) + 1 { return :unknown }
 
-  last: Change = previous?.change else if kind == :thread { :sleep } else { :release }
+  if previous is none and kind != :thread {
+    return if next.change is :stop { :idle } else { :unknown }
+  }
+
+  last: Change = previous?.change else :sleep
   match (last, next.change) {
     (:run(_) | :begin(_) | :end(_), :preempt | :sleep | :begin(_) | :end(_) | :stop) => :running
     (:preempt | :wake(_) | :alarm, :run(_) | :stop) => :waiting_for_core
@@ -65,7 +69,7 @@ pub fn Timeline.position_of(self, tick: Tick) -> Int {
 }
 
 // What an actor's latest event left it doing. Why a thread slept isn't known until it wakes.
-type Phase = asleep | runnable | running | owned(ActorId) | unowned | stopped
+type Phase = asleep | runnable | running | owned(ActorId) | unowned | unseen | stopped
 
 // Builds a Timeline. Its spans cover the ticks before `now`, which is that of the latest event.
 pub type Builder {
@@ -163,9 +167,9 @@ fn continue_as(edit spans: List<Span>, now: Tick, state: State) {
 }
 
 // A thread is taken to sleep until its first event, so waiting for one that doesn't exist yet means
-// waiting for whoever starts it.
+// waiting for whoever starts it. A lock or a device may have been in use before the recording.
 fn first_phase(kind: Kind) -> Phase {
-  if kind == :thread { :asleep } else { :unowned }
+  if kind == :thread { :asleep } else { :unseen }
 }
 
 table phase_after(change: Change) -> Phase {
@@ -187,5 +191,6 @@ table state_between(kind: Kind, phase: Phase, next: Change) -> State {
   :lock   | :owned(owner) | :grant(_) or :release or :stop => :waiting_for(owner)
   :device | :owned(owner) | :grant(_) or :release or :stop => :serving(owner)
   _       | :unowned      | :grant(_) or :stop             => :idle
+  _       | :unseen       | :stop                          => :idle
   _       | _             | _                              => :unknown
 }

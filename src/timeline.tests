@@ -32,9 +32,17 @@ test "a thread sleeps, waits for a core and runs" {
 test "a lock waits for its holder, and a device serves its owner" {
   all: List<(Tick, Size, Change)> = [(2, 0, :grant(7)), (4, 1, :grant(8)), (6, 2, :release)]
   expect spans_of(:lock, all)
-    == [(0, :idle), (2, :waiting_for(7)), (4, :waiting_for(8)), (6, :unknown)]
+    == [(0, :unknown), (2, :waiting_for(7)), (4, :waiting_for(8)), (6, :unknown)]
   expect spans_of(:device, all + [(9, 3, :stop)])
-    == [(0, :idle), (2, :serving(7)), (4, :serving(8)), (6, :idle), (9, :unknown)]
+    == [(0, :unknown), (2, :serving(7)), (4, :serving(8)), (6, :idle), (9, :unknown)]
+}
+
+test "a lock or a device is only idle before its first event if that's its stop" {
+  kind = each(Kind.lock, Kind.device)
+  expect spans_of(kind, [(9, 0, :stop)]) == [(0, :idle), (9, :unknown)]
+  expect spans_of(kind, [(9, 1, :stop)]) == [(0, :unknown)]
+  expect spans_of(kind, [(4, 0, :release), (9, 1, :grant(7))])
+    == [(0, :unknown), (4, :idle), (9, :unknown)]
 }
 
 test "a gap in the serial numbers is unknown, even if the events around it fit together" {
