@@ -626,3 +626,81 @@ test "the time before a first event is unknown, unless that event is a stop" wit
     }
   })
 }
+
+test "a backup isn't blamed once the disk has finished with the request" with scenarios {
+  with_tool(() => {
+    write_file("trace", trace_text.pack("""
+      thread a
+      thread backup
+      device disk
+      0 a begin 1
+      0 a sleep
+      0 disk grant a
+      10 disk grant backup
+      900 a wake disk
+      900 a run 0
+      900 a end 1
+      900 stop
+      """))
+
+    expect run_command("explain trace").stdout.contains("""
+      after  ticks  critical path
+          0     10  a > disk: serving a
+         10    890  a > disk: unknown
+
+      """)
+  })
+}
+
+test "a device's work for others is blamed only up to a sleep's last turn" with scenarios {
+  with_tool(() => {
+    write_file("live.trace", trace_text.pack(live))
+    expect run_command("explain live.trace 2") == CommandResult {
+      stdout: """
+        Request 2 took 1,000 ticks, from 1,000 to 2,000. Its own thread, a, ran for at least 60.
+
+        after  ticks  critical path
+            0     10  a: running
+           10     90  a > disk: serving backup
+          100     20  a > disk: serving a
+          120    180  a > disk: serving backup
+          300     40  a > disk: serving a
+          340    560  a > disk: unknown
+          900     50  a > disk: idle
+          950     50  a: running
+
+        share  ticks  cause
+        56.0%    560  unknown
+        27.0%    270  disk: serving backup
+         6.0%     60  own thread: running
+         6.0%     60  disk: serving a
+         5.0%     50  disk: idle
+
+        Events known to be missing: 3.
+
+        """,
+    }
+
+    expect run_command("explain live.trace 3") == CommandResult {
+      stdout: """
+        Request 3 took 500 ticks, from 3,000 to 3,500. Its own thread, a, ran for at least 40.
+
+        after  ticks  critical path
+            0     10  a: running
+           10     90  a > disk: serving backup
+          100     10  a: running
+          110     40  a > disk: serving backup
+          150    330  a > disk: unknown
+          480     20  a: running
+
+        share  ticks  cause
+        66.0%    330  unknown
+        26.0%    130  disk: serving backup
+         8.0%     40  own thread: running
+
+        Events known to be missing: 3.
+
+        """,
+    }
+  })
+}
