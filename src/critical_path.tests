@@ -1,6 +1,6 @@
 import ./model {
-  lock_ids, model_blame, model_blame_with_cores, random_core_events, random_events, random_roster,
-  with_losses,
+  lock_ids, model_blame, model_blame_with_cores, random_core_events, random_disk_events,
+  random_events, random_roster, with_losses,
 }
 import ./samples { Blame, blame_by_tick, index_of, index_of_events }
 
@@ -149,7 +149,7 @@ test "a request of no ticks has no pieces, and the longest possible has one" {
 }
 
 test "every tick's blame matches a plain model" (seed: Int) {
-  all = with_losses(random_events(seed), seed, each(0, 10))
+  all = with_losses(each(random_events(seed), random_disk_events(seed)), seed, each(0, 10))
   built = index_of_events(random_roster(), all)
   var walker = Walker.new(built)
   for request in built.requests {
@@ -166,7 +166,7 @@ test "every tick's blame matches a plain model" (seed: Int) {
 }
 
 test "losing events only ever turns blame into unknown" (seed: Int) {
-  all = random_events(seed)
+  all = each(random_events(seed), random_disk_events(seed))
   whole = index_of_events(random_roster(), all)
   lossy = index_of_events(random_roster(), with_losses(all, seed, each(3, 30)))
   var walker = Walker.new(whole)

@@ -8,7 +8,8 @@ import ./timeline { State }
 
 pub const thread_count = 4
 pub const lock_ids: List<ActorId> = [4, 5]
-const actor_count = 7  // The last is a device.
+const disk: ActorId = 6
+const actor_count = 7
 
 pub fn random_roster() -> Roster {
   var roster = Roster.new()
@@ -47,12 +48,41 @@ pub fn random_events(seed: Int) -> List<Event> {
     all.push(Event { tick, actor, serial: own.size, change })
   }
 
-  for actor in 0..actor_count {
-    serial = all.count(event => event.actor == actor)
-    all.push(Event { tick, actor: ActorId(actor), serial, change: :stop })
+  for actor in 0..actor_count { record(edit all, tick, ActorId(actor), :stop) }
+  all
+}
+
+// The threads mostly sleep on a busy disk, and go back to sleep in the tick at which they wake.
+pub fn random_disk_events(seed: Int) -> List<Event> {
+  var rng = random.stream(seed, 3), all = List<Event>(), tick = 0
+  var open_requests: List<Int?> = List.filled(thread_count, none)
+  for step in 0..100 {
+    tick += rng.below(3)
+    thread = ActorId(rng.below(thread_count))
+    target = if rng.chance(0.7) { disk } else { ActorId(rng.below(actor_count)) }
+    if target >= thread_count and rng.chance(0.7) {
+      record(edit all, tick, target, if rng.chance(0.2) { :release } else { :grant(thread) })
+      continue
+    }
+
+    record(edit all, tick, thread, :wake(target))
+    record(edit all, tick, thread, :run(0))
+    if open_requests[thread] is none {
+      open_requests[thread] = step
+      record(edit all, tick, thread, :begin(step))
+    } else if rng.chance(0.3) and open_requests[thread].take() is some(id) {
+      record(edit all, tick, thread, :end(id))
+    }
+
+    record(edit all, tick, thread, :sleep)
   }
 
+  for actor in 0..actor_count { record(edit all, tick, ActorId(actor), :stop) }
   all
+}
+
+fn record(edit all: List<Event>, tick: Int, actor: ActorId, change: Change) {
+  all.push(Event { tick, actor, serial: all.count(event => event.actor == actor), change })
 }
 
 // The model looks at one tick at a time, in the events themselves.
@@ -77,10 +107,24 @@ fn model_state(all: [Event], actor: ActorId, tick: Int) -> State {
   }
 }
 
+// Whether the disk may have finished with a thread that's asleep on it.
+fn model_is_done_with(all: [Event], sleeper: ActorId, tick: Int) -> Bool {
+  slept = all.last_where(event => event.actor == sleeper and event.tick <= tick)?.tick else 0
+  wakeup = all.first_where(event => event.actor == sleeper and event.tick > tick)
+    else panic("the disk ends the sleep")
+  earlier = List.filled_by(tick - slept, i => model_state(all, disk, slept + i))
+  later = List.filled_by(wakeup.tick - tick - 1, i => model_state(all, disk, tick + 1 + i))
+  (earlier.has(:serving(sleeper)) or earlier.has(:unknown)) and not later.has(:serving(sleeper))
+}
+
 pub fn model_blame(all: [Event], thread: ActorId, tick: Int) -> Blame {
   var chain: List<ActorId> = [thread]
   loop {
     state = model_state(all, chain[chain.size - 1], tick)
+    if state is :serving(owner) and chain is [.., sleeper, _] and owner != sleeper {
+      if model_is_done_with(all, sleeper, tick) { return Blame { chain, state: :unknown } }
+    }
+
     :waiting_for(next) = state else return Blame { chain, state }
     if chain.has(next) { return Blame { chain, state: :unknown } }
     chain.push(next)

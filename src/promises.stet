@@ -74,6 +74,37 @@ pub proof fn no_bystander_is_blamed(index: Index, request: Request) {
   }
 }
 
+// Whether the device served the sleeper before this tick, and not after it, in the same sleep.
+pub spec fn has_had_last_turn(index: Index, sleeper: ActorId, device: ActorId, tick: Int) -> Bool {
+  any previous: Event? {
+    any next: Event {
+      surround(index, sleeper, tick, previous, next)
+        and (any turn in (previous?.tick else 0)..tick {
+          state_at(index, device, turn) == :serving(sleeper)
+        })
+        and every later in tick + 1..next.tick {
+          state_at(index, device, later) != :serving(sleeper)
+        }
+    }
+  }
+}
+
+// A device's work for others after a sleeper's last turn gets no blame for that sleep.
+pub proof fn no_blame_after_last_turn(index: Index, request: Request) {
+  require index.requests.has(request)
+
+  spec path = path_for(index, request)
+  claim every piece in path.pieces {
+    every tick in piece.from..piece.to {
+      if piece.state is :serving(owner) and piece.link.chain is [.., sleeper, device] {
+        owner == sleeper or not has_had_last_turn(index, sleeper, device, tick)
+      }
+    }
+  } by {
+    blame_stops_at_last_turn(index, request.thread, tick)
+  }
+}
+
 // If missing events hide a tick of any actor on a piece's chain, the piece is unknown.
 pub proof fn hidden_time_is_unknown(index: Index, request: Request) {
   require index.requests.has(request)

@@ -1,7 +1,7 @@
 import ./events { Event }
 import ./model {
-  lock_ids, model_blame, model_blame_with_cores, random_core_events, random_events, random_roster,
-  with_losses,
+  lock_ids, model_blame, model_blame_with_cores, random_core_events, random_disk_events,
+  random_events, random_roster, with_losses,
 }
 import ./ranking
 import ./samples { Blame, index_of, index_of_events }
@@ -171,7 +171,12 @@ fn model_cause(blame: Blame) -> Text {
 
 test "what's printed for each tick and each cause is what a plain model says" (seed: Int) {
   core_holders = each(false, true)
-  whole = if core_holders { random_core_events(seed) } else { random_events(seed) }
+  whole = if core_holders {
+    random_core_events(seed)
+  } else {
+    each(random_events(seed), random_disk_events(seed))
+  }
+
   all = with_losses(whole, seed, each(0, 10))
   built = index_of_events(random_roster(), all, core_holders, unfinished: each(false, true))
   for request in built.requests.filter(request => request.end > request.begin) {
@@ -197,7 +202,10 @@ test "what's printed for each tick and each cause is what a plain model says" (s
     var printed = List<Text>()
     for (after, ticks, piece) in rows_of(paragraphs[1]) {
       expect after == "{printed.size}"
-      if piece.contains(" > core ") { expect printed.last() != piece }
+      if piece.contains(" > core ") or piece.contains(" > disk: ") {
+        expect printed.last() != piece
+      }
+
       printed.grow_by(ticks.to_int() else panic("ticks are a number"), piece)
     }
 

@@ -85,6 +85,15 @@ proof fn blame_follows_waits(index: Index, thread: ActorId, tick: Int) {
   }
 }
 
+proof fn blame_stops_at_last_turn(index: Index, thread: ActorId, tick: Int) {
+  spec found = blame_at(index, thread, tick)
+  claim if found.state is :serving(owner) and found.chain is [.., sleeper, device] {
+    owner == sleeper or not has_had_last_turn(index, sleeper, device, tick)
+  }
+
+  following_adds_waits(index, [thread], tick)
+}
+
 proof fn blame_is_borne_out(index: Index, thread: ActorId, tick: Int) {
   spec found = blame_at(index, thread, tick)
   claim found.state is :unknown
