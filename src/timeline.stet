@@ -56,9 +56,36 @@ spec fn rises_from_zero(spans: [Span]) -> Bool {
   }
 }
 
-// Each span has a different state from the one before it.
-pub type Timeline { pub readonly spans: List<Span> }
-  claim not @spans.is_empty() and rises_from_zero(@spans)
+// The ticks from `from` up to, but not including, `to`.
+pub data Stretch { from: Tick, to: Tick }
+
+pub spec fn has_event_at(events: [Event], tick: Int) -> Bool {
+  any event in events { event.tick == tick }
+}
+
+// Whether the stretch runs from one event, or from the start of the recording, up to the next.
+pub spec fn is_between_events(stretch: Stretch, events: [Event]) -> Bool {
+  (stretch.from == 0 or has_event_at(events, stretch.from))
+    and has_event_at(events, stretch.to)
+    and every tick in stretch.from + 1..stretch.to { not has_event_at(events, tick) }
+}
+
+// Whether each span of waiting has an event at either end, and a seam for each one inside it.
+pub spec fn are_seams_of(seams: [Tick], spans: [Span], end: Int, events: [Event]) -> Bool {
+  every at, span in spans {
+    span_end = spans.get(at + 1)?.start else end
+    if span.state is :waiting_for(_) {
+      (span.start == 0 or has_event_at(events, span.start))
+        and has_event_at(events, span_end)
+        and every tick in span.start + 1..span_end { seams.has(tick) == has_event_at(events, tick) }
+    }
+  }
+}
+
+// Each span has a different state from the one before it. So a thread that goes back to sleep in
+// the tick at which it woke may stay in one span, and then that tick is a seam.
+pub type Timeline { pub readonly spans: List<Span>, pub readonly seams: List<Tick> }
+  claim not @spans.is_empty() and rises_from_zero(@spans) and @seams.is_sorted()
 
 // Returns the position of the span that has this tick.
 pub fn Timeline.position_of(self, tick: Tick) -> Int {
@@ -66,6 +93,19 @@ pub fn Timeline.position_of(self, tick: Tick) -> Int {
   claim if @spans.get(result + 1) is some(next) { tick < next.start }
 
   @spans.partition_point(span => span.start <= tick) - 1
+}
+
+// For a thread that's waiting for another actor at this tick, returns the whole of that one sleep.
+pub fn Timeline.sleep_at(self, tick: Tick) -> Stretch {
+  claim result.from <= tick and (tick < result.to or tick == Int.max_value())
+
+  position = @position_of(tick)
+  count = @seams.partition_point(seam => seam <= tick)
+  span_end = @spans.get(position + 1)?.start else Int.max_value()
+  Stretch {
+    from: max(@spans[position].start, @seams.get(count - 1) else 0),
+    to: min(span_end, @seams.get(count) else span_end),
+  }
 }
 
 // What an actor's latest event left it doing. Why a thread slept isn't known until it wakes.
@@ -78,6 +118,7 @@ pub type Builder {
   now: Tick = 0,
   next_serial: Int = 0,
   spans: List<Span> = [],
+  seams: List<Tick> = [],
   pub readonly lost_events: Int = 0,
   pub readonly events: ProofOnly<List<Event>> = proof_only([]),  // All that were added.
 }
@@ -91,6 +132,8 @@ pub type Builder {
   claim every span in @spans { span.start < @now }
   claim rises_from_zero(@spans) and (@now == 0 or not @spans.is_empty())
   claim agrees_with(@spans, @now, @kind, @events)
+  claim @seams.is_sorted() and every seam in @seams { seam < @now }
+  claim are_seams_of(@seams, @spans, @now, @events)
 
 pub fn Builder.new(kind: Kind) -> Builder {
   claim result.kind == kind and result.events.is_empty()
@@ -117,6 +160,7 @@ pub fn Builder.add(edit self, event: Event) {
     is_next = event.serial == @next_serial
     state = if is_next { state_between(@kind, @phase, event.change) } else { State.unknown }
     prove state == state_up_to(@kind, @events.last(), event)
+    if state is :waiting_for(_) and @spans.last()?.state == state { @seams.push(@now) }
     continue_as(edit @spans, @now, state)
   }
 
@@ -146,10 +190,11 @@ pub fn Builder.has_stopped(self) -> Bool { @phase is :stopped }
 
 pub fn Builder.finish(take self) -> Timeline {
   claim agrees_with(result.spans, Int.max_value(), old @kind, old @events)
+  claim are_seams_of(result.seams, result.spans, Int.max_value(), old @events)
 
   var spans = take @spans
   continue_as(edit spans, @now, :unknown)
-  Timeline { spans }
+  Timeline { spans, seams: take @seams }
 }
 
 // Returns an actor's state from its previous event, if there's one, up to the next.

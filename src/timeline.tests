@@ -1,8 +1,12 @@
 // Each event is a tick, a serial number and a change.
-fn spans_of(kind: Kind, all: [(Tick, Size, Change)]) -> List<(Int, State)> {
+fn timeline_of(kind: Kind, all: [(Tick, Size, Change)]) -> Timeline {
   var builder = Builder.new(kind)
   for (tick, serial, change) in all { builder.add(Event { tick, actor: 0, serial, change }) }
-  builder.finish().spans.map(span => (Int(span.start), span.state))
+  builder.finish()
+}
+
+fn spans_of(kind: Kind, all: [(Tick, Size, Change)]) -> List<(Int, State)> {
+  timeline_of(kind, all).spans.map(span => (Int(span.start), span.state))
 }
 
 test "a thread sleeps, waits for a core and runs" {
@@ -57,4 +61,23 @@ test "the time between events that can't follow each other is unknown" {
 
 test "nothing is known of an actor without events" {
   expect spans_of(each(Kind.all), []) == [(0, :unknown)]
+}
+
+test "sleeps that touch are one span, but can still be told apart" {
+  line = timeline_of(:thread, [
+    (2, 0, :wake(9)),
+    (2, 1, :run(0)),
+    (2, 2, :sleep),
+    (5, 3, :wake(9)),
+    (5, 4, :run(0)),
+    (5, 5, :sleep),
+    (6, 6, :wake(9)),
+    (6, 7, :run(0)),
+    (7, 8, :sleep),
+    (9, 9, :wake(9)),
+  ])
+
+  expect line.spans.map(span => Int(span.start)) == [0, 6, 7, 9]
+  (from, to) = each((0, 2), (2, 5), (5, 6), (7, 9))
+  expect line.sleep_at(each(from..to)) == Stretch { from, to }
 }
