@@ -15,6 +15,7 @@
 9. The path of an unfinished request covers exactly the ticks from its begin to its own thread's stop.
 10. A finished request has the same path and totals with `--unfinished` as without it.
 11. Without `--unfinished`, no answer takes in an unfinished request, and the option costs no time or memory.
+12. A device's work for others after a sleeper's last turn gets no blame for that sleep.
 
 ## Other rules
 - The program defines the trace format and the machine: README.md has the format, and `simulate` runs the machine.
@@ -26,6 +27,8 @@
 - A wakeup is believed even if the waker's own events don't show it running then, so one that names the wrong thread gets that thread blamed.
 - A wait for a thread is blamed on all that the thread did during the wait, including jobs that were ahead in its queue. A wait for a lock is blamed on whoever held it at each tick.
 - A device ends the chain. The thread that it was serving is named, but not followed.
+- A sleeper's last turn is looked for in the whole of its sleep, even the part that's outside the request or that nobody was waiting for. Each sleep has its own, even if the thread ran for no ticks between two.
+- Lines that end at a device, and that touch and read the same, are one line.
 - Before its event number 0, a thread counts as asleep, unless that event rules this out. The time before a lock's or a device's event number 0 is unknown, unless that's its stop, when it was free or idle throughout.
 - Time is also unknown between two events that can't follow each other, such as a sleep and then a run or two releases, and where waits form a circle. A lock that's granted to a thread before that thread is woken makes such a circle.
 - A damaged page is skipped, and its events count as missing. A damaged header is refused, and so is an intact page with an event that's malformed, out of order or names the wrong kind of thing, or with anything but zeros after its last event.

@@ -53,6 +53,13 @@ share  requests       ticks  worst id  cause
 
 `share` is the part of a slow request's time that the cause took, on average, so one freak delay can't outweigh what many requests share. `requests` is how many it delayed, and `worst id` is the one that it delayed most, which you can pass to `explain`. Names that match up to a slash, such as worker/1 and worker/2, count as one.
 
+## A device's work for others
+While a thread on the path sleeps on a device, the device's work for other threads gets the blame only as long as the sleeper may be queued behind it. A tick of that work is unknown if both of these hold:
+- At an earlier tick of this sleep, the device was serving the sleeper, or its own events leave it unknown.
+- At no later tick of this sleep do its events show it serving the sleeper.
+
+A turn of no ticks doesn't count, and idle ticks stay idle.
+
 ## Who had the cores
 A path stops at "waiting for a core". With `--core-holders`, `explain` and `rank` follow that wait one step further, to the core that the thread got next:
 

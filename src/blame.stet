@@ -2,6 +2,7 @@
 // claims.
 
 import ./cores { CoreWait, recorded_wait }
+import ./devices { is_past_last_turn }
 import ./events { ActorId, events_of }
 import ./index { Index }
 import ./timeline { State, recorded_state }
@@ -14,6 +15,18 @@ pub spec fn state_at(index: Index, actor: ActorId, tick: Int) -> State {
 
   declared = index.actors.get(actor) else return :unknown
   recorded_state(declared.kind, events_of(index.events, actor), tick)
+}
+
+// Whether a device is working for another thread, and may have finished with the sleeper.
+pub spec fn has_moved_on(index: Index, device: ActorId, sleeper: ActorId, tick: Int) -> Bool {
+  state_at(index, device, tick) is :serving(owner)
+    and owner != sleeper
+    and is_past_last_turn(
+      events_of(index.events, device),
+      sleeper,
+      events_of(index.events, sleeper),
+      tick,
+    )
 }
 
 // Who waited for whom, beginning with a request's own thread, and what the last of them was doing.
@@ -42,6 +55,10 @@ pub spec fn follow(index: Index, chain: [ActorId], tick: Int) -> Blame {
     :waiting_for(next) => {
       proof chain_uses_up_actors(chain, next, index.actors.size)
       follow(index, chain + [next], tick)
+    }
+    _ if chain.size > 1 and has_moved_on(index, last, chain[chain.size - 2], tick) => Blame {
+      chain,
+      state: :unknown,
     }
     state => Blame { chain, state }
   }

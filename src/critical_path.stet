@@ -2,7 +2,8 @@
 //
 // While a thread sleeps, the blame passes to whatever woke it, but only for the ticks of that
 // sleep. A lock passes it on to whoever held the lock at each tick, which needn't be the last
-// holder. If the index has cores, a wait for one is then divided among those who held it.
+// holder. A device takes the blame for its work for others only up to the sleeper's last turn. If
+// the index has cores, a wait for one is then divided among those who held it.
 
 part proofs/critical_path
 
@@ -297,6 +298,12 @@ fn Walker.follow_wakeups(edit self, index: Index, request: Request) -> CriticalP
       continue
     }
 
+    if index.actors[frame.link.actor].kind == :device and stack.last() is some(sleeper) {
+      add_device_wait(edit pieces, index, sleeper.link.actor, frame, cursor)
+      cursor = frame.floor
+      continue
+    }
+
     spans = index.timelines[frame.link.actor].spans
     while spans[frame.position].start >= cursor {
       invariant 0 <= frame.position < spans.size
@@ -329,6 +336,48 @@ fn Walker.follow_wakeups(edit self, index: Index, request: Request) -> CriticalP
 
   pieces.reverse()
   CriticalPath { thread: request.thread, pieces }
+}
+
+// Adds the pieces of a wait for the frame's device, from the tick `end` back to the frame's floor.
+// The wait may be several sleeps, and only a part of the first and the last.
+fn add_device_wait(
+  edit pieces: List<Piece>,
+  index: Index,
+  sleeper: ActorId,
+  frame: Frame,
+  end: Tick,
+) {
+  spans = index.timelines[frame.link.actor].spans
+  turns = index.turns.get(frame.link.actor) else panic("every device has its turns")
+  var cursor = end, position = frame.position
+  var sleep_start = end, cutoff = end  // Of the sleep that was last looked up.
+  while cursor > frame.floor {
+    while spans[position].start >= cursor { position -= 1 }
+
+    var from = max(spans[position].start, frame.floor), state = spans[position].state
+    if state is :serving(owner) and owner != sleeper {
+      if cursor <= sleep_start {
+        sleep = index.timelines[sleeper].sleep_at(cursor - 1)
+        sleep_start = sleep.from
+        cutoff = turns.cutoff(sleeper, sleep)
+      }
+
+      from = max(from, sleep_start)
+      if cutoff < cursor {
+        from = max(from, cutoff)
+        state = :unknown
+      }
+    }
+
+    last = pieces.size - 1
+    if cursor < end and pieces[last].state == state {
+      pieces[last].from = from
+    } else {
+      pieces.push(Piece { from, to: cursor, link: frame.link, state })
+    }
+
+    cursor = from
+  }
 }
 
 pub fn path_for(index: Index, request: Request) -> CriticalPath {

@@ -128,6 +128,75 @@ test "a lock or a device that's released with no grant on record wasn't free unt
     == ["0-50 a>r unknown"]
 }
 
+test "a sleep's turns count even if they're outside the ticks for which it's awaited" {
+  expect path_of("""
+    thread a
+    thread b
+    thread backup
+    lock l
+    device disk
+    0 disk grant b
+    5 disk grant backup
+    10 l grant b
+    10 a begin 1
+    10 a sleep
+    20 b wake disk
+    20 b run 1
+    20 b sleep
+    22 disk grant b
+    24 disk grant backup
+    30 l grant a
+    30 a wake l
+    30 a run 0
+    30 a end 1
+    40 disk grant b
+    50 b wake disk
+    99 stop
+    """)
+    == [
+      "10-20 a>l>b>disk unknown",
+      "20-22 a>l>b>disk serving backup",
+      "22-24 a>l>b>disk serving b",
+      "24-30 a>l>b>disk serving backup",
+    ]
+}
+
+test "sleeps that touch each have their own last turn, and pieces that read the same are one" {
+  expect path_of("""
+    thread a
+    thread backup
+    device disk
+    0 a begin 1
+    0 a sleep
+    0 disk grant a  # A turn of no ticks doesn't count.
+    0 disk grant backup
+    10 a wake disk
+    10 a run 0
+    10 a sleep
+    20 disk grant a
+    30 disk grant backup
+    40 disk grant backup
+    50 a wake disk
+    50 a run 0
+    50 a sleep
+    60 disk lost 1
+    60 disk grant backup
+    70 a wake disk
+    70 a run 0
+    70 a sleep
+    80 a wake disk
+    80 a run 0
+    80 a end 1
+    99 stop
+    """)
+    == [
+      "0-20 a>disk serving backup",
+      "20-30 a>disk serving a",
+      "30-70 a>disk unknown",
+      "70-80 a>disk serving backup",
+    ]
+}
+
 test "waits that form a circle are unknown" {
   expect path_of("""
     thread a

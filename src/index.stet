@@ -3,11 +3,12 @@
 part proofs/index
 
 import ./cores { Cores, Tracker }
+import ./devices { Turns }
 import ./events {
   Actor, ActorId, Event, RequestId, Tick, are_in_order, events_for, events_of, is_declared,
   max_actors, stops_come_last,
 }
-import ./timeline { Builder, Timeline, agrees_with }
+import ./timeline { Builder, Timeline, agrees_with, are_seams_of }
 import ./trace_file { Reader, Trace }
 import ./unfinished { Watcher, stop_after }
 
@@ -54,6 +55,15 @@ pub spec fn are_requests_of(requests: [Request], events: [Event], unfinished: Bo
     })
 }
 
+// Whether each device among these actors has the turns that its own events give.
+pub spec fn has_turns(turns: Map<ActorId, Turns>, actors: [Actor], events: [Event]) -> Bool {
+  every id: ActorId {
+    if actors.get(id)?.kind == :device {
+      turns.get(id) is some(found) and found.events == events_of(events, id)
+    }
+  }
+}
+
 // Why a request's duration isn't known.
 pub table Defect | message: Str {
   no_begin       | "its begin event is missing"
@@ -70,9 +80,10 @@ pub data Losses {
 
 pub type Index {
   pub readonly actors: List<Actor>,
-  pub readonly timelines: List<Timeline>,  // In the same order as `actors`.
-  pub readonly requests: List<Request>,    // In order of id.
-  pub readonly includes_unfinished: Bool,  // Whether those count as requests, or are left out.
+  pub readonly timelines: List<Timeline>,   // In the same order as `actors`.
+  pub readonly turns: Map<ActorId, Turns>,  // For each device.
+  pub readonly requests: List<Request>,     // In order of id.
+  pub readonly includes_unfinished: Bool,   // Whether those count as requests, or are left out.
   pub readonly incomplete: List<(RequestId, Defect)>,
   pub readonly losses: Losses,
   pub readonly cores: Cores?,  // Only if waits for a core are to be followed to its holders.
@@ -84,6 +95,10 @@ pub type Index {
   claim @timelines.size == @actors.size and every id, line in @timelines {
     agrees_with(line.spans, Int.max_value(), @actors[id].kind, events_of(@events, id))
   }
+  claim every id, line in @timelines {
+    are_seams_of(line.seams, line.spans, Int.max_value(), events_of(@events, id))
+  }
+  claim has_turns(@turns, @actors, @events)
   claim if @cores is some(tracked) { tracked.agrees_with(@actors, @events) }
   claim are_requests_of(@requests, @events, @includes_unfinished)
   claim every request in @requests { request.thread < @actors.size }
@@ -183,14 +198,20 @@ pub fn build(trace: Trace, core_holders: Bool = false, unfinished: Bool = false)
       agrees_with(line.spans, Int.max_value(), actors[id].kind, events_of(all, id))
     }
 
+    invariant every id, line in timelines {
+      are_seams_of(line.seams, line.spans, Int.max_value(), events_of(all, id))
+    }
+
     timelines.push(builder.finish())
   }
 
+  turns = turns_of(actors, timelines, all)
   cores: Cores? = if take tracker is some(active) { active.finish() } else { none }
   (requests, incomplete) = pair_all(marks, watcher, all)
   Index {
     actors,
     timelines,
+    turns,
     requests,
     includes_unfinished: unfinished,
     incomplete,
@@ -204,6 +225,31 @@ fn all_events(reader: Reader) -> ProofOnly<List<Event>> {
   proved require reader.is_finished()
 
   proof_only(reader.checker.admitted)
+}
+
+fn turns_of(
+  actors: [Actor],
+  timelines: [Timeline],
+  events: ProofOnly<List<Event>>,
+) -> Map<ActorId, Turns> {
+  proved require timelines.size == actors.size <= max_actors and every id, line in timelines {
+    agrees_with(line.spans, Int.max_value(), actors[id].kind, events_of(events, id))
+  }
+
+  claim never panics
+  claim terminates
+  claim has_turns(result, actors, events)
+
+  var turns = Map<ActorId, Turns>()
+  for id, actor in actors {
+    invariant has_turns(turns, actors[..id], events)
+
+    if actor.kind == :device {
+      turns[ActorId(id)] = Turns.new(timelines[id], proof_only(events_of(events, id)))
+    }
+  }
+
+  turns
 }
 
 fn pair_all(
