@@ -80,6 +80,12 @@ pub fn rank(index: Index, slowness: Slowness) -> Ranking {
           < percent * index.requests.size)
   }
 
+  // A share is just what was asked for, rounded up, unless too few requests took any time.
+  claim if slowness is :slowest(percent) {
+    result.slow_requests
+      == min((percent * index.requests.size).ceil_div(100), at_least(index.requests, 1).size)
+  }
+
   // Every tick of every slow request is counted once, for its own cause.
   claim result.standings.sum(standing => standing.ticks) == total_duration(slow_ones)
   claim every standing in result.standings { is_earned(standing, index, slow_ones) }
