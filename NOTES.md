@@ -16,6 +16,7 @@
 10. A finished request has the same path and totals with `--unfinished` as without it.
 11. Without `--unfinished`, no answer takes in an unfinished request, and the option costs no time or memory.
 12. A device's work for others after a sleeper's last turn gets no blame for that sleep.
+13. No request that's left unranked is slower than one that's ranked.
 
 ## Other rules
 - The program defines the trace format and the machine: README.md has the format, and `simulate` runs the machine.
@@ -34,7 +35,7 @@
 - A damaged page is skipped, and its events count as missing. A damaged header is refused, and so is an intact page with an event that's malformed, out of order or names the wrong kind of thing, or with anything but zeros after its last event.
 - A trace that's cut off exactly between two pages has no damaged page. It's reported as a recording without a stop.
 - Missing events alone don't change the exit code. The output ends by counting them.
-- The slowest share of requests is rounded up, and takes in all that tie with its fastest. A request of no ticks is never slow.
+- A request of no ticks is never slow. If the slowest share reaches down to such requests, they're left out, aren't counted as tied, and the first line says "at least 1 tick".
 - Of equally slow requests, `explain` picks the lowest id. Causes that tie are listed in order of first appearance.
 - A cause is the end of a chain, with the nearest lock on the way to it. All unknown time is one cause.
 - In text, a `lost` line has to be in order of time and before its actor's stop, like an event. So does each stop of a `TICK stop`, which is refused if any actor has stopped already.

@@ -53,6 +53,10 @@ share  requests       ticks  worst id  cause
 
 `share` is the part of a slow request's time that the cause took, on average, so one freak delay can't outweigh what many requests share. `requests` is how many it delayed, and `worst id` is the one that it delayed most, which you can pass to `explain`. Names that match up to a slash, such as worker/1 and worker/2, count as one.
 
+By default and with `--slowest`, just the share that was asked for is ranked, rounded up. Of the requests that tie at the cut, those with the lowest ids are taken, and if that leaves any out, the first line says so:
+
+    The slowest 10 of 1,000 requests took at least 10 ticks. Tied and not ranked: 990.
+
 ## A device's work for others
 While a thread on the path sleeps on a device, the device's work for other threads gets the blame only as long as the sleeper may be queued behind it. A tick of that work is unknown if both of these hold:
 - At an earlier tick of this sleep, the device was serving the sleeper, or its own events leave it unknown.

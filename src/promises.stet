@@ -15,9 +15,7 @@ import ./cores {
 import ./critical_path { covers_exactly, path_for }
 import ./events { ActorId, Change, Event, are_in_order, events_for, events_of }
 import ./index { Index, Request }
-import ./ranking {
-  Percent, Ranking, Slowness, Standing, at_least, is_earned, rank, votes_for, whole_vote,
-}
+import ./ranking { Percent, Ranking, Slowness, Standing, is_earned, rank, votes_for, whole_vote }
 import ./timeline { State, state_up_to }
 import ./unfinished { has_serial }
 
@@ -363,6 +361,17 @@ pub proof fn finished_request_stays(plain: Index, wider: Index, request: Request
   }
 }
 
+// No request that's left unranked is slower than one that's ranked.
+pub proof fn no_slower_request_is_left_out(index: Index, slowness: Slowness, ranking: Ranking) {
+  require rank(index, slowness) returns _ and rank(index, slowness) == ranking
+
+  claim every ranked in ranking.slow {
+    every other in index.requests {
+      ranking.slow.has(other) or other.end - other.begin <= ranked.end - ranked.begin
+    }
+  }
+}
+
 // A cause that delayed just one slow request, for however long, comes below one that took a part of
 // many, if those parts make up more than a whole request: say 2% of each of 51.
 pub proof fn shared_cause_outranks_freak(
@@ -373,7 +382,7 @@ pub proof fn shared_cause_outranks_freak(
   freak: Cause,
   percent: Percent,
 ) {
-  spec slow = at_least(index.requests, ranking.threshold)
+  spec slow = ranking.slow
 
   require rank(index, slowness) returns _ and rank(index, slowness) == ranking
   require slow.count(request => ticks_due_to(freak, index, request) > 0) <= 1

@@ -34,13 +34,35 @@ pub data Standing {
 }
 
 pub data Ranking {
-  threshold: Tick,  // A request is slow if it took at least this long.
-  slow_requests: Int,
+  threshold: Tick,  // Every slow request took at least this long.
+  slow: List<Request>,  // Those that are ranked, in order of id.
+  tied: Int,  // How many others took that long, but are beyond the share that was asked for.
   standings: List<Standing>,  // The most votes first.
 }
 
 pub spec fn at_least(requests: [Request], ticks: Int) -> [Request] {
   requests.filter(request => request.end - request.begin >= ticks)
+}
+
+// Whether these are the requests that were asked for. A share is rounded up, unless too few
+// requests took any time. It has the slowest, and of those that tie, the ones with the lowest ids.
+pub spec fn are_slow_ones(slow: [Request], requests: [Request], slowness: Slowness) -> Bool {
+  match slowness {
+    :at_least(ticks) => slow == at_least(requests, max(ticks, 1))
+    :slowest(percent) => slow.size
+        == min((requests.size * percent).ceil_div(100), at_least(requests, 1).size)
+      and (every ranked in slow { requests.has(ranked) })
+      and (every j, later in slow {
+        every i in 0..j { slow[i].id < later.id }
+      })
+      and every ranked in slow {
+        every other in requests { slow.has(other) or comes_before(ranked, other) }
+      }
+  }
+}
+
+pub spec fn comes_before(one: Request, other: Request) -> Bool {
+  one.duration() > other.duration() or (one.duration() == other.duration() and one.id < other.id)
 }
 
 pub spec fn total_duration(requests: [Request]) -> Int {
@@ -66,32 +88,27 @@ pub spec fn is_earned(standing: Standing, index: Index, slow: [Request]) -> Bool
 }
 
 pub fn rank(index: Index, slowness: Slowness) -> Ranking {
-  spec slow_ones = at_least(index.requests, result.threshold)
-  claim result.slow_requests == slow_ones.size
+  claim are_slow_ones(result.slow, index.requests, slowness)
+  claim every request in result.slow { request.duration() >= result.threshold >= 1 }
+  claim result.slow.size + result.tied == at_least(index.requests, result.threshold).size
 
-  claim result.threshold >= 1 and match slowness {
+  claim match slowness {
     :at_least(ticks) => result.threshold == max(ticks, 1)
-    // It takes in that share of the requests, unless only those of no ticks are left, and no more
-    // than it has to.
+    // The threshold takes in that share of the requests, unless only those of no ticks are left,
+    // and a higher one wouldn't.
     :slowest(percent) => (result.threshold == 1
-        or 100 * slow_ones.size >= percent * index.requests.size)
+        or 100 * result.slow.size >= percent * index.requests.size)
       and (index.requests.is_empty()
         or 100 * at_least(index.requests, result.threshold + 1).size
           < percent * index.requests.size)
   }
 
-  // A share is just what was asked for, rounded up, unless too few requests took any time.
-  claim if slowness is :slowest(percent) {
-    result.slow_requests
-      == min((percent * index.requests.size).ceil_div(100), at_least(index.requests, 1).size)
-  }
-
   // Every tick of every slow request is counted once, for its own cause.
-  claim result.standings.sum(standing => standing.ticks) == total_duration(slow_ones)
-  claim every standing in result.standings { is_earned(standing, index, slow_ones) }
+  claim result.standings.sum(standing => standing.ticks) == total_duration(result.slow)
+  claim every standing in result.standings { is_earned(standing, index, result.slow) }
   claim every cause: Cause {
     result.standings.any(standing => standing.cause == cause)
-      or every request in slow_ones { ticks_due_to(cause, index, request) == 0 }
+      or every request in result.slow { ticks_due_to(cause, index, request) == 0 }
   }
 
   claim every j, lower in result.standings {
@@ -102,8 +119,7 @@ pub fn rank(index: Index, slowness: Slowness) -> Ranking {
 
   // A request that took no time has no causes, so it's never slow.
   threshold = max(threshold_for(index.requests, slowness), 1)
-  slow = index.requests.filter(request => request.duration() >= threshold)
-  prove slow == at_least(index.requests, threshold)
+  (slow, tied) = choose_slow(index.requests, slowness, threshold)
 
   groups = Groups.new(index.actors)
   batch_size = max(slow.size.ceil_div(max_batches), min_batch_size)
@@ -133,7 +149,7 @@ pub fn rank(index: Index, slowness: Slowness) -> Ranking {
 
   // The sort is stable, so causes that tie stay in order of first appearance.
   standings = totals.values().sorted_by(standing => -standing.votes)
-  Ranking { threshold, slow_requests: slow.size, standings }
+  Ranking { threshold, slow, tied, standings }
 }
 
 fn threshold_for(requests: [Request], slowness: Slowness) -> Tick {
@@ -152,11 +168,37 @@ fn threshold_for(requests: [Request], slowness: Slowness) -> Tick {
     :slowest(percent) => {
       var durations = requests.map(request => request.duration())
       durations.sort_by_int(duration => duration)
-      position = durations.size - (durations.size * percent).ceil_div(100)
+      position = durations.size - share_of(durations.size, percent)
       proof sorted_position_counts(requests, durations, position)
       durations[position]
     }
   }
+}
+
+fn share_of(count: Size, percent: Percent) -> Int { (count * percent).ceil_div(100) }
+
+// Returns the slow requests, and how many more reach the threshold but don't fit in the share.
+fn choose_slow(requests: [Request], slowness: Slowness, threshold: Tick) -> (List<Request>, Int) {
+  wanted = if slowness is :slowest(percent) {
+    share_of(requests.size, percent)
+  } else {
+    requests.size
+  }
+
+  var room = wanted - requests.count(request => request.duration() > threshold)
+  var slow = List<Request>(), tied = 0
+  for request in requests {
+    if request.duration() > threshold {
+      slow.push(request)
+    } else if request.duration() == threshold and room > 0 {
+      slow.push(request)
+      room -= 1
+    } else if request.duration() == threshold {
+      tied += 1
+    }
+  }
+
+  (slow, tied)
 }
 
 fn count_votes(index: Index, groups: Groups, requests: [Request]) -> Map<Cause, Standing> {

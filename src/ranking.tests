@@ -50,34 +50,42 @@ test "a shared cause outranks both a freak delay and a tick that every request h
   ]
 }
 
-test "the slowest share is rounded up, and takes in ties" {
+test "the slowest share is rounded up, and ties at the cut go to the lowest ids" {
   built = index_of_waits([(4, "alarm"), (9, "alarm"), (1, "alarm"), (4, "alarm")])
-  cases: List<(Slowness, Int, Int)> = [
-    (:slowest(1), 10, 1),
-    (:slowest(25), 10, 1),
-    (:slowest(26), 5, 3),
-    (:slowest(100), 2, 4),
-    (:at_least(5), 5, 3),
-    (:at_least(6), 6, 1),
-    (:at_least(11), 11, 0),
+  cases: List<(Slowness, Int, List<Int>, Int)> = [
+    (:slowest(1), 10, [1], 0),
+    (:slowest(25), 10, [1], 0),
+    (:slowest(26), 5, [0, 1], 1),
+    (:slowest(51), 5, [0, 1, 3], 0),
+    (:slowest(100), 2, [0, 1, 2, 3], 0),
+    (:at_least(5), 5, [0, 1, 3], 0),
+    (:at_least(6), 6, [1], 0),
+    (:at_least(11), 11, [], 0),
   ]
 
-  for (slowness, threshold, count) in cases {
+  for (slowness, threshold, ids, tied) in cases {
     ranking = rank(built, slowness)
-    expect ranking.threshold == threshold and ranking.slow_requests == count
+    expect ranking.threshold == threshold and ranking.tied == tied
+    expect ranking.slow.map(request => Int(request.id)) == ids
   }
 }
 
 test "a request of no ticks is never slow" {
   built = index_of(each("", "thread t\n3 t begin 1\n3 t end 1"))
   expect rank(built, each(Slowness.slowest(100), Slowness.at_least(0)))
-    == Ranking { threshold: 1, slow_requests: 0, standings: [] }
+    == Ranking { threshold: 1, slow: [], tied: 0, standings: [] }
+}
+
+test "a share that reaches down to requests of no ticks leaves them out, and not as ties" {
+  built = index_of("thread t\n3 t begin 1\n3 t end 1\n3 t begin 2\n5 t end 2")
+  ranking = rank(built, :slowest(100))
+  expect ranking.slow == built.requests[1..] and ranking.threshold == 1 and ranking.tied == 0
 }
 
 test "totals can be larger than any tick" {
   last = Int.max_value()
   built = index_of("thread t\n0 t begin 1\n0 t begin 2\n{last} t end 1\n{last} t end 2")
-  expect rank(built, :slowest(1)).standings.map(standing => (standing.ticks, standing.votes))
+  expect rank(built, :slowest(100)).standings.map(standing => (standing.ticks, standing.votes))
     == [(i128(last) * 2, 2 * whole_vote)]
 }
 

@@ -45,13 +45,18 @@ pub fn explain<E>(index: Index, request: Request, add: fn([u8]) fails E) {
 }
 
 pub fn ranking_text(index: Index, ranking: Ranking) -> Text {
-  var text = "{ranking.slow_requests.with_commas()} of {counted(index.requests.size, "request")} "
-  text.add("took at least {counted(ranking.threshold, "tick")}.\n")
+  summary = "{ranking.slow.size.with_commas()} of {counted(index.requests.size, "request")} "
+    + "took at least {counted(ranking.threshold, "tick")}."
+  var text = if ranking.tied > 0 {
+    "The slowest {summary} Tied and not ranked: {ranking.tied.with_commas()}.\n"
+  } else {
+    "{summary}\n"
+  }
 
   var rows: List<List<Text>> = [["share", "requests", "ticks", "worst id", "cause"]]
   for standing in ranking.standings {
     rows.push([
-      percent(standing.votes, ranking.slow_requests * whole_vote),
+      percent(standing.votes, ranking.slow.size * whole_vote),
       standing.requests.with_commas(),
       with_commas(standing.ticks),
       "{standing.worst_request}",
