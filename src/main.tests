@@ -791,3 +791,11 @@ test "of the requests that tie at the cut, those with the lowest ids are ranked"
     }
   })
 }
+
+test "an empty pipe doesn't wipe a good trace" with scenarios {
+  with_tool(() => {
+    write_file("live.trace", trace_text.pack(live))
+    expect run_command("pack - -o live.trace", input: "") == failure(1, "the text declares nothing")
+    expect read_file_bytes("live.trace") == trace_text.pack(live)
+  })
+}
