@@ -799,3 +799,22 @@ test "an empty pipe doesn't wipe a good trace" with scenarios {
     expect read_file_bytes("live.trace") == trace_text.pack(live)
   })
 }
+
+test "pack leaves its output alone, unless it has a thread, a lock or a device to put there"
+    with scenarios {
+  with_tool(() => {
+    first = each("", " \t\r\n", "# thread t\n", "thread t\n", "lock l\n", "device d\n")
+    text = first + each("", "\n", "9 stop")
+    write_file("text", text)
+    had_output = each(false, true)
+    if had_output { write_file("out", "precious") }
+
+    outcome = run_command(each("pack text -o out", "pack - -o out"), input: text)
+    if first.words().first() is some("thread" | "lock" | "device") {
+      expect outcome == CommandResult {} and run_command("dump out").stdout.starts_with(first)
+    } else {
+      expect outcome == failure(1, "the text declares nothing")
+      expect read_file("out") == if had_output { some("precious") } else { none }
+    }
+  })
+}
