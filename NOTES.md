@@ -40,7 +40,8 @@
 - A cause is the end of a chain, with the nearest lock on the way to it. All unknown time is one cause.
 - In text, a `lost` line has to be in order of time and before its actor's stop, like an event. So does each stop of a `TICK stop`, which is refused if any actor has stopped already.
 - A `lost` that no event of its actor follows leaves no gap, so it isn't counted. It's reported as a recording without a stop.
-- `pack` refuses to overwrite its input, even if that comes through standard input.
+- `pack` refuses to overwrite its input, even if standard input is redirected from that file.
+- A text in which no line begins with `thread`, `lock` or `device` gets "the text declares nothing", whatever else is wrong with it. A binary trace that declares nothing is still read.
 
 ### With `--core-holders`
 - Only `explain` and `rank` take the option. Without it, the path stops at "waiting for a core".

@@ -140,6 +140,8 @@ A request is unfinished only if it began once and is known to have been going at
 
 Only `explain` and `rank` take `--core-holders` and `--unfinished`. An input of `-` is standard input. The exit code is 1 for an invalid trace or a request that can't be explained, 2 for a wrong option or a file that can't be read or written, and 3 if the answer was printed but damaged pages had to be skipped. A closed pipe ends the command quietly, with 141.
 
+`pack` refuses a text that declares no thread, lock or device, with exit code 1, and then neither creates nor changes its output. It also refuses to overwrite its input, but it can't tell that a pipe was fed from its own output file, as in `cat a.txt | blocked pack - -o a.txt`.
+
 ## Traces
 A trace declares its threads, locks and devices, and then lists their events in order of time. In text, an event is `TICK NAME EVENT`, as in [the example](examples/slow-second.txt).
 

@@ -154,6 +154,7 @@ fn main() -> u8 {
       index.NoRequest(reason) => complain(exit_invalid, "{reason}")
       trace_file.Invalid(invalid) => complain(exit_invalid, "{invalid}")
       trace_text.BadLine(line) => complain(exit_invalid, "{line}")
+      trace_text.DeclaresNothing(_) => complain(exit_invalid, "the text declares nothing")
       io.Error(error) => complain(exit_io, "{error}")
       OverwritesInput(_) => complain(exit_io, "the output would overwrite the input")
     }

@@ -1,4 +1,5 @@
-import ./samples { index_of }
+import ./events { Roster }
+import ./samples { index_of, index_of_events }
 import ./trace_file
 import ./workload
 
@@ -71,7 +72,7 @@ test "the slowest share is rounded up, and ties at the cut go to the lowest ids"
 }
 
 test "a request of no ticks is never slow" {
-  built = index_of(each("", "thread t\n3 t begin 1\n3 t end 1"))
+  built = each(index_of_events(Roster.new(), []), index_of("thread t\n3 t begin 1\n3 t end 1"))
   expect rank(built, each(Slowness.slowest(100), Slowness.at_least(0)))
     == Ranking { threshold: 1, slow: [], tied: 0, standings: [] }
 }

@@ -16,6 +16,9 @@ BadLine is Shown {
   fn text(self) -> Text { "line {@number}: {@message}" }
 }
 
+// Such a text is most likely what's left when the command that should have written it failed.
+pub data DeclaresNothing {}
+
 table Mistake      | message: Str {
   bad_shape        | "expected a declaration such as `thread main`, or a tick and an event"
   bad_number       | "expected a whole number that isn't negative or too large"
@@ -37,11 +40,15 @@ fn Packer.new(roster: Roster) -> Packer {
 }
 
 // Returns the binary form of a text trace.
-pub fn pack(text: [u8]) -> List<u8> fails BadLine {
+pub fn pack(text: [u8]) -> List<u8> fails BadLine | DeclaresNothing {
+  if not text.split('\n').any(line => declared_kind(words_of(line)) is not none) {
+    fail DeclaresNothing {}
+  }
+
   var roster = Roster.new(), packer: Packer? = none, number = 0
   for line in text.split('\n') {
     number += 1
-    words = line.cut('#').0.words().list()
+    words = words_of(line)
     if words.is_empty() { continue }
 
     add_line(words, edit roster, edit packer) catch e {
@@ -58,8 +65,15 @@ pub fn pack(text: [u8]) -> List<u8> fails BadLine {
   finished.writer.finish()
 }
 
+fn words_of(line: [u8]) -> List<[u8]> { line.cut('#').0.words().list() }
+
+fn declared_kind(words: [[u8]]) -> Kind? {
+  first = try words.first()
+  Kind.all.first_where(kind => first == kind.name.bytes)
+}
+
 fn add_line(words: [[u8]], edit roster: Roster, edit packer: Packer?) {
-  if Kind.all.first_where(kind => words[0] == kind.name.bytes) is some(kind) {
+  if declared_kind(words) is some(kind) {
     [_, name] = words else fail Mistake.bad_shape
     if packer is not none { fail Mistake.late_declaration }
     roster.add(kind, name.utf8() else fail Fault.bad_name)

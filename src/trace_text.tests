@@ -7,7 +7,7 @@ fn repacked(text: Str) -> Text {
 
 // The message for a mistake in the line that follows two declarations and an event.
 fn mistake_in(line: Str) -> Text {
-  _ = pack("thread t\nlock l\n5 t alarm\n{line}") catch e {
+  _ = pack("thread t\nlock l\n5 t alarm\n{line}") catch BadLine(e) {
     expect e.number == 4
     return e.message
   }
@@ -41,7 +41,11 @@ test "every kind of line reads back" {
 test "comments and spacing are ignored, and a bare stop is for everyone" {
   expect repacked("# a trace\r\n\n thread\tt # why\r\nlock l\n9  stop")
     == "thread t\nlock l\n9 t stop\n9 l stop\n"
-  expect repacked("") == ""
+}
+
+test "a text that declares nothing is refused as that, whatever else it has" {
+  expect pack(each("", "9 stop", "0 t alarm", "hello")) fails DeclaresNothing {}
+  expect pack(each("thread 7up", "0 t alarm\nthread t")) fails BadLine { number: 1, .. }
 }
 
 test "an actor may be named like an event" {
@@ -105,7 +109,7 @@ test "the first line of any kind that goes back in time or follows a stop is ref
 
   wrong = [0, 1, 2].find_where(at => lines[..at].any(earlier => not lines[at].can_follow(earlier)))
   var refused: Int? = none
-  _ = pack("thread a\nthread b\n" + lines.map(line => line.text()).join("\n")) catch e {
+  _ = pack("thread a\nthread b\n" + lines.map(line => line.text()).join("\n")) catch BadLine(e) {
     refused = e.number - 3
   }
 

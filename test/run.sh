@@ -10,6 +10,13 @@ printf 'thread t\n0 t alarm\n5 t run 0\n9 t stop\n' > tiny.txt
 "$PROGRAM" dump trace | "$PROGRAM" pack - -o repacked
 cmp trace repacked
 
+# A command that fails at the head of a pipe doesn't cost the trace at its end.
+code=0
+"$PROGRAM" dump missing 2> /dev/null | "$PROGRAM" pack - -o repacked 2> err || code=$?
+test "$code" = 1
+grep -qx 'blocked: the text declares nothing' err
+cmp trace repacked
+
 # A trace that's cut short is still ranked, and the damage is reported.
 code=0
 head -c 400000 trace | "$PROGRAM" rank - > out 2> err || code=$?
