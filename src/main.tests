@@ -818,3 +818,21 @@ test "pack leaves its output alone, unless it has a thread, a lock or a device t
     }
   })
 }
+
+// What `explain` says when it finds no request, in a trace that's missing this many events.
+fn failure_after_losses(missing: Int, message: Str) -> CommandResult {
+  failure(1, "events known to be missing: {missing.with_commas()}\nblocked: {message}")
+}
+
+test "a request that may have been lost isn't just said not to exist" with scenarios {
+  with_tool(() => {
+    lost = each(2, 1000)
+    write_file("trace", trace_text.pack("thread a\n0 a run 0\n1 a lost {lost}\n9 stop"))
+    expect run_command("explain trace 1")
+      == failure_after_losses(lost, "the trace has no request 1")
+
+    write_file("live.trace", trace_text.pack(live))
+    expect run_command("explain live.trace 4")
+      == failure_after_losses(3, "the trace has no request 4")
+  })
+}
