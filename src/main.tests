@@ -3,6 +3,7 @@ import server/scenarios {
   CommandResult, check_all_or_nothing, read_file, read_file_bytes, run_command, write_file,
 }
 import ./events { Event, Roster }
+import ./model { random_events, random_roster, with_losses }
 
 const tiny = "thread t\n0 t alarm\n5 t run 0\n9 t stop\n"
 
@@ -834,5 +835,45 @@ test "a request that may have been lost isn't just said not to exist" with scena
     write_file("live.trace", trace_text.pack(live))
     expect run_command("explain live.trace 4")
       == failure_after_losses(3, "the trace has no request 4")
+  })
+}
+
+test "however explain and rank end, they say how many events are missing" (seed: Int)
+    with scenarios {
+  all = with_losses(random_events(seed), seed, each(0, 10, 90))
+  missing = all
+    .group_by(event => event.actor)
+    .values()
+    .sum(own => { own[own.size - 1].serial + 1 - own.size })
+
+  var writer = trace_file.Writer.new(random_roster())
+  for event in all { writer.add(event) }
+  file = writer.finish()
+  with_tool(() => {
+    write_file("trace", file)
+    for command in ["rank trace", "explain trace", "explain trace 1", "explain trace 999"] {
+      outcome = run_command(command)
+      if missing == 0 {
+        expect not (outcome.stdout + outcome.stderr).contains("known to be missing")
+      } else if outcome.exit_code == 0 {
+        expect outcome.stdout.contains("\nEvents known to be missing: {missing}.\n")
+        expect outcome.stderr == ""
+      } else {
+        expect outcome.stderr.starts_with("blocked: events known to be missing: {missing}\n")
+      }
+    }
+  })
+}
+
+test "missing events are told of before the damage that cost them" with scenarios {
+  with_tool(() => {
+    var file = workload.record(workload.Plan { requests: 200, cores: 4, loss: 0, seed: 1 })
+    file[file.size / 2] ^= 1
+    write_file("trace", file)
+    missing = index.build(trace_file.open(file)).losses.events
+    expect run_command("explain trace 999") == failure_after_losses(
+      Int(missing),
+      "skipped 1 damaged page\nblocked: the trace has no request 999",
+    )
   })
 }
