@@ -34,7 +34,7 @@
 - Time is also unknown between two events that can't follow each other, such as a sleep and then a run or two releases, and where waits form a circle. A lock that's granted to a thread before that thread is woken makes such a circle.
 - A damaged page is skipped, and its events count as missing. A damaged header is refused, and so is an intact page with an event that's malformed, out of order or names the wrong kind of thing, or with anything but zeros after its last event.
 - A trace that's cut off exactly between two pages has no damaged page. It's reported as a recording without a stop.
-- Missing events alone don't change the exit code. The output ends by counting them.
+- Missing events alone don't change the exit code. The output ends by counting them. If `explain` finds no request to explain, for whatever reason, their count is the first line on standard error, before any on damaged pages.
 - A request of no ticks is never slow. If the slowest share reaches down to such requests, they're left out, aren't counted as tied, and the first line says "at least 1 tick".
 - Of equally slow requests, `explain` picks the lowest id. Causes that tie are listed in order of first appearance.
 - A cause is the end of a chain, with the nearest lock on the way to it. All unknown time is one cause.

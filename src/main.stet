@@ -84,7 +84,13 @@ fn load_index(source: cli.FileOrDash, core_holders: Bool, unfinished: Bool) -> I
 fn explain(source: cli.FileOrDash, id: RequestId?, detail: Detail) -> u8 {
   loaded = load_index(source, detail.core_holders, detail.unfinished)
   request = (if id is some(wanted) { loaded.request(wanted) } else { loaded.slowest() }) catch e {
-    _ = report_damage(loaded.losses.damaged_pages)  // The request may have been in one of them.
+    // The request may have been among what was lost.
+    if loaded.losses.events > 0 {
+      missing = report.with_commas(loaded.losses.events)
+      _ = complain(exit_invalid, "events known to be missing: {missing}")
+    }
+
+    _ = report_damage(loaded.losses.damaged_pages)
     fail e
   }
 

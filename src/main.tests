@@ -19,6 +19,11 @@ fn failure(exit_code: Int, message: Str) -> CommandResult {
   CommandResult { exit_code, stderr: "blocked: {message}\n" }
 }
 
+// What `explain` says when it finds no request, in a trace that's missing this many events.
+fn failure_after_losses(missing: Int, message: Str) -> CommandResult {
+  failure(1, "events known to be missing: {missing.with_commas()}\nblocked: {message}")
+}
+
 test "pack and dump undo each other" with scenarios {
   with_tool(() => {
     expect run_command(each("pack tiny.txt -o trace", "pack - -o trace"), input: tiny)
@@ -508,7 +513,7 @@ test "a quick request whose end was lost isn't blamed for what its thread did ne
 
     write_file("trace", file)
     expect run_command("explain trace 1 --unfinished")
-      == failure(1, "request 1 can't be explained, because its end event is missing")
+      == failure_after_losses(1, "request 1 can't be explained, because its end event is missing")
     expect run_command("rank trace --slowest 100 --unfinished --core-holders") == CommandResult {
       stdout: """
         1 of 1 request took at least 30 ticks.
@@ -818,11 +823,6 @@ test "pack leaves its output alone, unless it has a thread, a lock or a device t
       expect read_file("out") == if had_output { some("precious") } else { none }
     }
   })
-}
-
-// What `explain` says when it finds no request, in a trace that's missing this many events.
-fn failure_after_losses(missing: Int, message: Str) -> CommandResult {
-  failure(1, "events known to be missing: {missing.with_commas()}\nblocked: {message}")
 }
 
 test "a request that may have been lost isn't just said not to exist" with scenarios {

@@ -176,7 +176,7 @@ fn counted(count: Int, noun: Str) -> Text {
 }
 
 // Totals over many requests or actors can outgrow an Int, whose own method does this.
-fn with_commas(total: i128) -> Text {
+pub fn with_commas(total: i128) -> Text {
   require total >= 0
 
   if total < 1000 { return "{total}" }
