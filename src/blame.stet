@@ -95,6 +95,9 @@ pub proof fn following_adds_waits(index: Index, start: [ActorId], tick: Int) {
 
   claim found.state is :unknown
     or found.state == state_at(index, found.chain[found.chain.size - 1], tick)
+  claim if found.chain is [.., sleeper, device] and has_moved_on(index, device, sleeper, tick) {
+    found.state is :unknown
+  }
 
   if state_at(index, start[start.size - 1], tick) is :waiting_for(next) and not start.has(next) {
     chain_uses_up_actors(start, next, index.actors.size)

@@ -7,11 +7,14 @@
 
 part proofs/critical_path
 
-import ./blame { blame_at, core_wait_at, follow, following_adds_waits, includes, state_at }
+import ./blame {
+  blame_at, core_wait_at, follow, following_adds_waits, has_moved_on, includes, state_at,
+}
 import ./cores { CoreWait, Cores, tracks_give_wait }
-import ./events { Actor, ActorId, Tick }
+import ./devices { only_own_sleep_counts }
+import ./events { Actor, ActorId, Tick, events_of }
 import ./index { Index, Request }
-import ./timeline { State }
+import ./timeline { State, sleep_is_between_events }
 
 // The last step in a chain of waits. The steps before it aren't kept, since there can be as many
 // as there are actors, for each one of a path's pieces.
@@ -299,7 +302,14 @@ fn Walker.follow_wakeups(edit self, index: Index, request: Request) -> CriticalP
     }
 
     if index.actors[frame.link.actor].kind == :device and stack.last() is some(sleeper) {
+      proof device_ends_chain(index, request.thread, sleeper.link.actor, frame, cursor)
+      spec kept = pieces.size
       add_device_wait(edit pieces, index, sleeper.link.actor, frame, cursor)
+      prove every at in kept..pieces.size {
+        pieces[at].state
+          == device_state(index, frame.link.actor, sleeper.link.actor, pieces[at].from)
+      }
+
       cursor = frame.floor
       continue
     }
@@ -347,19 +357,38 @@ fn add_device_wait(
   frame: Frame,
   end: Tick,
 ) {
+  proved require is_device_wait(index, sleeper, frame, end)
+
+  claim never panics
+  claim terminates
+  claim adds_device_pieces(old pieces, pieces, index, sleeper, frame.link, frame.floor, end)
+
   spans = index.timelines[frame.link.actor].spans
   turns = index.turns.get(frame.link.actor) else panic("every device has its turns")
   var cursor = end, position = frame.position
   var sleep_start = end, cutoff = end  // Of the sleep that was last looked up.
   while cursor > frame.floor {
-    while spans[position].start >= cursor { position -= 1 }
+    decreases cursor
+    invariant frame.floor <= cursor <= end
+      and adds_device_pieces(old pieces, pieces, index, sleeper, frame.link, cursor, end)
+    invariant 0 <= position < spans.size and cursor <= (spans.get(position + 1)?.start else cursor)
+    invariant is_cutoff(cutoff, index, frame.link.actor, sleeper, sleep_start, cursor)
+
+    while spans[position].start >= cursor {
+      invariant 0 <= position < spans.size
+        and cursor <= (spans.get(position + 1)?.start else cursor)
+
+      position -= 1
+    }
 
     var from = max(spans[position].start, frame.floor), state = spans[position].state
+    prove every tick in from..cursor { state_at(index, frame.link.actor, tick) == state }
     if state is :serving(owner) and owner != sleeper {
       if cursor <= sleep_start {
         sleep = index.timelines[sleeper].sleep_at(cursor - 1)
         sleep_start = sleep.from
         cutoff = turns.cutoff(sleeper, sleep)
+        proof turns_give_cutoff(index, frame.link.actor, sleeper, cursor - 1)
       }
 
       from = max(from, sleep_start)
@@ -367,6 +396,10 @@ fn add_device_wait(
         from = max(from, cutoff)
         state = :unknown
       }
+    }
+
+    prove every tick in from..cursor {
+      device_state(index, frame.link.actor, sleeper, tick) == state
     }
 
     last = pieces.size - 1

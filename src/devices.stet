@@ -4,7 +4,9 @@
 // time, so that counts as one, or losing a turn's events would bring the blame back.
 
 import ./events { ActorId, Event, Tick }
-import ./timeline { State, Stretch, Timeline, agrees_with, has_event_at, recorded_state }
+import ./timeline {
+  State, Stretch, Timeline, agrees_with, has_event_at, is_between_events, recorded_state,
+}
 
 // Whether a thread that's asleep at the earlier tick is in the same sleep at the later one.
 pub spec fn is_same_sleep(own: [Event], earlier: Int, later: Int) -> Bool {
@@ -37,9 +39,44 @@ pub spec fn is_past_last_turn(
     }
 }
 
+// The same, for a sleep whose ends are known.
+pub spec fn is_past_turns_in(
+  sleep: Stretch,
+  device_events: [Event],
+  sleeper: ActorId,
+  tick: Int,
+) -> Bool {
+  (any earlier in sleep.from..tick { may_be_turn(device_events, sleeper, earlier) })
+    and every later in tick + 1..sleep.to {
+      recorded_state(:device, device_events, later) != :serving(sleeper)
+    }
+}
+
+pub proof fn only_own_sleep_counts(
+  sleep: Stretch,
+  device_events: [Event],
+  sleeper: ActorId,
+  own: [Event],
+) {
+  require is_between_events(sleep, own)
+
+  claim every tick in sleep.from..sleep.to {
+    is_past_last_turn(device_events, sleeper, own, tick)
+      == is_past_turns_in(sleep, device_events, sleeper, tick)
+  } by {
+    prove every earlier in 0..tick { is_same_sleep(own, earlier, tick) == (earlier >= sleep.from) }
+    prove every later: Int {
+      later <= tick or is_same_sleep(own, tick, later) == (later < sleep.to)
+    }
+  }
+}
+
 // Whether these are in order, and have just those ticks before `end` that were in this state.
 spec fn are_stretches_of(stretches: [Stretch], state: State, events: [Event], end: Int) -> Bool {
-  (every stretch in stretches { stretch.from <= stretch.to <= end })
+  (every stretch in stretches {
+    stretch.to <= end
+      and (stretch.from < stretch.to or stretch.from == stretch.to == Int.max_value())
+  })
     and (every j, later in stretches {
       every i in 0..j { stretches[i].to <= later.from }
     })
@@ -89,14 +126,47 @@ pub fn Turns.new(line: Timeline, events: ProofOnly<List<Event>>) -> Turns {
 
 // Returns the tick from which the device's work for others gets no blame for this sleep.
 pub fn Turns.cutoff(self, sleeper: ActorId, sleep: Stretch) -> Tick {
+  proved require sleep.from < sleep.to
+
   claim never panics
   claim terminates
-
-  if @by_state.get(:serving(sleeper)) is some(turns) {
-    count = turns.partition_point(turn => turn.from < sleep.to)
-    if turns.get(count - 1) is some(last) and last.to > sleep.from { return last.to }
+  claim every tick in sleep.from..sleep.to {
+    if recorded_state(:device, @events, tick) is :serving(owner) and owner != sleeper {
+      (tick >= result) == is_past_turns_in(sleep, @events, sleeper, tick)
+    }
   }
 
-  gaps = @by_state.get(:unknown) else return sleep.to
-  gaps.get(gaps.partition_point(gap => gap.to <= sleep.from))?.from else sleep.to
+  @last_tick(:serving(sleeper), sleep) else @first_tick(:unknown, sleep) else sleep.to
+}
+
+fn Turns.first_tick(self, state: State, within: Stretch) -> Tick? {
+  proved require state is not :idle and within.from < within.to
+
+  claim if result is some(first) {
+    within.from <= first < within.to and recorded_state(:device, @events, first) == state
+  }
+
+  claim every tick in within.from..(result else within.to) {
+    recorded_state(:device, @events, tick) != state
+  }
+
+  stretches = try @by_state.get(state)
+  first = try stretches.get(stretches.partition_point(stretch => stretch.to <= within.from))
+  if first.from < within.to { max(first.from, within.from) } else { none }
+}
+
+fn Turns.last_tick(self, state: State, within: Stretch) -> Tick? {
+  proved require state is not :idle and within.from < within.to
+
+  claim if result is some(last) {
+    within.from <= last < within.to and recorded_state(:device, @events, last) == state
+  }
+
+  claim every tick in (result else within.from - 1) + 1..within.to {
+    recorded_state(:device, @events, tick) != state
+  }
+
+  stretches = try @by_state.get(state)
+  last = try stretches.get(stretches.partition_point(stretch => stretch.from < within.to) - 1)
+  if last.to > within.from { min(last.to, within.to) - 1 } else { none }
 }

@@ -5,7 +5,7 @@ part proofs/core_promises, proofs/promises, proofs/unfinished_promises
 
 import ./blame {
   blame_at, chain_uses_up_actors, core_wait_at, count_outside, follow, following_adds_waits,
-  state_at,
+  has_moved_on, state_at,
 }
 import ./causes { Cause, cause_at, ticks_due_to }
 import ./cores {
@@ -13,10 +13,11 @@ import ./cores {
   role_at, role_up_to,
 }
 import ./critical_path { covers_exactly, path_for }
+import ./devices { is_past_last_turn, is_past_turns_in, only_own_sleep_counts }
 import ./events { ActorId, Change, Event, are_in_order, events_for, events_of }
 import ./index { Index, Request }
 import ./ranking { Percent, Ranking, Slowness, Standing, is_earned, rank, votes_for, whole_vote }
-import ./timeline { State, state_up_to }
+import ./timeline { State, Stretch, recorded_state, state_up_to }
 import ./unfinished { has_serial }
 
 // Whether these are an actor's events on either side of a tick, with none missing between them.

@@ -179,6 +179,22 @@ fn share_of(count: Size, percent: Percent) -> Int { (count * percent).ceil_div(1
 
 // Returns the slow requests, and how many more reach the threshold but don't fit in the share.
 fn choose_slow(requests: [Request], slowness: Slowness, threshold: Tick) -> (List<Request>, Int) {
+  proved require every j, later in requests {
+    every i in 0..j { requests[i].id < later.id }
+  }
+
+  proved require match slowness {
+    :at_least(ticks) => threshold == max(ticks, 1)
+    :slowest(percent) => threshold >= 1
+      and at_least(requests, threshold + 1).size <= share_of(requests.size, percent)
+      and (threshold == 1 or share_of(requests.size, percent) <= at_least(requests, threshold).size)
+  }
+
+  claim never panics
+  claim are_slow_ones(result.0, requests, slowness)
+  claim every request in result.0 { requests.has(request) and request.duration() >= threshold }
+  claim result.0.size + result.1 == at_least(requests, threshold).size
+
   wanted = if slowness is :slowest(percent) {
     share_of(requests.size, percent)
   } else {
@@ -187,7 +203,28 @@ fn choose_slow(requests: [Request], slowness: Slowness, threshold: Tick) -> (Lis
 
   var room = wanted - requests.count(request => request.duration() > threshold)
   var slow = List<Request>(), tied = 0
-  for request in requests {
+  for done, request in requests {
+    invariant slow.size + tied == at_least(requests[..done], threshold).size
+    invariant room >= 0 and (tied == 0 or room == 0) and tied >= 0
+    invariant slow.size + room + at_least(requests, threshold + 1).size
+      == wanted + at_least(requests[..done], threshold + 1).size
+    invariant tied > 0 or slow == at_least(requests[..done], threshold)
+    invariant every ranked in slow {
+      requests[..done].has(ranked) and ranked.duration() >= threshold
+    }
+
+    invariant every j, later in slow {
+      every i in 0..j { slow[i].id < later.id }
+    }
+
+    invariant every other in requests[..done] {
+      slow.has(other)
+        or other.duration() < threshold
+        or (other.duration() == threshold
+          and tied > 0
+          and every ranked in slow { comes_before(ranked, other) })
+    }
+
     if request.duration() > threshold {
       slow.push(request)
     } else if request.duration() == threshold and room > 0 {

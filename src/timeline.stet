@@ -32,7 +32,7 @@ pub spec fn state_up_to(kind: Kind, previous: Event?, next: Event) -> State {
   match (last, next.change) {
     (:run(_) | :begin(_) | :end(_), :preempt | :sleep | :begin(_) | :end(_) | :stop) => :running
     (:preempt | :wake(_) | :alarm, :run(_) | :stop) => :waiting_for_core
-    (:sleep, :wake(waker)) => :waiting_for(waker)
+    (:sleep, :wake(waker)) if kind == :thread => :waiting_for(waker)
     (:sleep, :alarm) => :on_timer
     (:grant(holder), :grant(_) | :release | :stop) if kind == :lock => :waiting_for(holder)
     (:grant(owner), :grant(_) | :release | :stop) if kind == :device => :serving(owner)
@@ -106,6 +106,16 @@ pub fn Timeline.sleep_at(self, tick: Tick) -> Stretch {
     from: max(@spans[position].start, @seams.get(count - 1) else 0),
     to: min(span_end, @seams.get(count) else span_end),
   }
+}
+
+pub proof fn sleep_is_between_events(line: Timeline, kind: Kind, events: [Event], tick: Tick) {
+  require agrees_with(line.spans, Int.max_value(), kind, events)
+  require are_seams_of(line.seams, line.spans, Int.max_value(), events)
+  require recorded_state(kind, events, tick) is :waiting_for(_)
+
+  claim is_between_events(line.sleep_at(tick), events)
+
+  prove line.spans[line.position_of(tick)].state is :waiting_for(_)
 }
 
 // What an actor's latest event left it doing. Why a thread slept isn't known until it wakes.
@@ -231,7 +241,7 @@ table phase_after(change: Change) -> Phase {
 table state_between(kind: Kind, phase: Phase, next: Change) -> State {
   _       | :running      | :preempt or :sleep or :begin(_) or :end(_) or :stop => :running
   _       | :runnable     | :run(_) or :stop               => :waiting_for_core
-  _       | :asleep       | :wake(waker)                   => :waiting_for(waker)
+  :thread | :asleep       | :wake(waker)                   => :waiting_for(waker)
   _       | :asleep       | :alarm                         => :on_timer
   :lock   | :owned(owner) | :grant(_) or :release or :stop => :waiting_for(owner)
   :device | :owned(owner) | :grant(_) or :release or :stop => :serving(owner)

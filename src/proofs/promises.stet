@@ -85,6 +85,55 @@ proof fn blame_follows_waits(index: Index, thread: ActorId, tick: Int) {
   }
 }
 
+// The sleeper's events on either side of a tick are the ends of that sleep.
+proof fn surrounded_sleep_counts(
+  index: Index,
+  sleeper: ActorId,
+  device: ActorId,
+  tick: Int,
+  previous: Event?,
+  next: Event,
+) {
+  require surround(index, sleeper, tick, previous, next)
+
+  spec sleep = Stretch { from: previous?.tick else 0, to: next.tick }
+  spec (device_events, own) = (events_of(index.events, device), events_of(index.events, sleeper))
+  claim is_past_last_turn(device_events, sleeper, own, tick)
+    == is_past_turns_in(sleep, device_events, sleeper, tick)
+
+  prove own.has(next) and if previous is some(last) { own.has(last) }
+  prove every event in own { event.tick <= sleep.from or event.tick >= sleep.to }
+  only_own_sleep_counts(sleep, device_events, sleeper, own)
+}
+
+proof fn last_turn_ends_blame(index: Index, sleeper: ActorId, device: ActorId, tick: Int) {
+  require state_at(index, device, tick) is :serving(owner) and owner != sleeper
+
+  claim if has_had_last_turn(index, sleeper, device, tick) {
+    has_moved_on(index, device, sleeper, tick)
+  }
+
+  prove every other: Int {
+    state_at(index, device, other)
+      == recorded_state(:device, events_of(index.events, device), other)
+  }
+
+  prove every previous: Event? {
+    every next: Event {
+      if surround(index, sleeper, tick, previous, next) {
+        has_moved_on(index, device, sleeper, tick) == is_past_turns_in(
+          Stretch { from: previous?.tick else 0, to: next.tick },
+          events_of(index.events, device),
+          sleeper,
+          tick,
+        )
+      }
+    }
+  } by {
+    surrounded_sleep_counts(index, sleeper, device, tick, previous, next)
+  }
+}
+
 proof fn blame_stops_at_last_turn(index: Index, thread: ActorId, tick: Int) {
   spec found = blame_at(index, thread, tick)
   claim if found.state is :serving(owner) and found.chain is [.., sleeper, device] {
@@ -92,6 +141,9 @@ proof fn blame_stops_at_last_turn(index: Index, thread: ActorId, tick: Int) {
   }
 
   following_adds_waits(index, [thread], tick)
+  if found.state is :serving(owner) and found.chain is [.., sleeper, device] and owner != sleeper {
+    last_turn_ends_blame(index, sleeper, device, tick)
+  }
 }
 
 proof fn blame_is_borne_out(index: Index, thread: ActorId, tick: Int) {
@@ -113,8 +165,38 @@ proof fn idle_is_shown(index: Index, thread: ActorId, tick: Int) {
   following_adds_waits(index, [thread], tick)
 }
 
+// A turn that's lost leaves unknown time, which counts as a turn but never as a later one.
+proof fn moving_on_survives(
+  whole: Index,
+  lossy: Index,
+  device: ActorId,
+  sleeper: ActorId,
+  tick: Int,
+) {
+  require has_fewer_events(lossy, whole) and state_at(lossy, sleeper, tick) == :waiting_for(device)
+  require has_moved_on(whole, device, sleeper, tick)
+
+  claim state_at(lossy, device, tick) is :unknown or has_moved_on(lossy, device, sleeper, tick)
+
+  state_survives(whole, lossy, device, tick)
+  prove every other: Int {
+    found = recorded_state(:device, events_of(lossy.events, device), other)
+    found is :unknown or found == recorded_state(:device, events_of(whole.events, device), other)
+  } by {
+    state_survives(whole, lossy, device, other)
+  }
+
+  known_state_is_surrounded(lossy, sleeper, tick)
+  own = events_of(lossy.events, sleeper)
+  if next_event(own, tick) is some(next) {
+    surrounded_sleep_counts(lossy, sleeper, device, tick, previous_event(own, tick), next)
+    surrounded_sleep_counts(whole, sleeper, device, tick, previous_event(own, tick), next)
+  }
+}
+
 proof fn blame_survives(whole: Index, lossy: Index, start: [ActorId], tick: Int) {
   require has_fewer_events(lossy, whole) and not start.is_empty()
+  require if start is [.., waiter, end] { state_at(lossy, waiter, tick) == :waiting_for(end) }
   decreases count_outside(start, lossy.actors.size)
 
   spec truth = follow(whole, start, tick)
@@ -124,6 +206,12 @@ proof fn blame_survives(whole: Index, lossy: Index, start: [ActorId], tick: Int)
   last = start[start.size - 1]
   state_survives(whole, lossy, last, tick)
   following_adds_waits(whole, start, tick)
+  if start is [.., sleeper, _] {
+    if has_moved_on(whole, last, sleeper, tick) {
+      moving_on_survives(whole, lossy, last, sleeper, tick)
+    }
+  }
+
   if state_at(lossy, last, tick) is :waiting_for(next) and not start.has(next) {
     chain_uses_up_actors(start, next, lossy.actors.size)
     blame_survives(whole, lossy, start + [next], tick)
