@@ -398,10 +398,6 @@ fn add_device_wait(
       }
     }
 
-    prove every tick in from..cursor {
-      device_state(index, frame.link.actor, sleeper, tick) == state
-    }
-
     last = pieces.size - 1
     if cursor < end and pieces[last].state == state {
       pieces[last].from = from

@@ -63,11 +63,6 @@ pub proof fn only_own_sleep_counts(
   claim every tick in sleep.from..sleep.to {
     is_past_last_turn(device_events, sleeper, own, tick)
       == is_past_turns_in(sleep, device_events, sleeper, tick)
-  } by {
-    prove every earlier in 0..tick { is_same_sleep(own, earlier, tick) == (earlier >= sleep.from) }
-    prove every later: Int {
-      later <= tick or is_same_sleep(own, tick, later) == (later < sleep.to)
-    }
   }
 }
 

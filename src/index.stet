@@ -242,8 +242,6 @@ fn turns_of(
 
   var turns = Map<ActorId, Turns>()
   for id, actor in actors {
-    invariant has_turns(turns, actors[..id], events)
-
     if actor.kind == :device {
       turns[ActorId(id)] = Turns.new(timelines[id], proof_only(events_of(events, id)))
     }

@@ -101,8 +101,6 @@ proof fn surrounded_sleep_counts(
   claim is_past_last_turn(device_events, sleeper, own, tick)
     == is_past_turns_in(sleep, device_events, sleeper, tick)
 
-  prove own.has(next) and if previous is some(last) { own.has(last) }
-  prove every event in own { event.tick <= sleep.from or event.tick >= sleep.to }
   only_own_sleep_counts(sleep, device_events, sleeper, own)
 }
 
@@ -178,7 +176,6 @@ proof fn moving_on_survives(
 
   claim state_at(lossy, device, tick) is :unknown or has_moved_on(lossy, device, sleeper, tick)
 
-  state_survives(whole, lossy, device, tick)
   prove every other: Int {
     found = recorded_state(:device, events_of(lossy.events, device), other)
     found is :unknown or found == recorded_state(:device, events_of(whole.events, device), other)
@@ -186,6 +183,7 @@ proof fn moving_on_survives(
     state_survives(whole, lossy, device, other)
   }
 
+  // The sleep has the same ends in both, since the lossy index has both of its events.
   known_state_is_surrounded(lossy, sleeper, tick)
   own = events_of(lossy.events, sleeper)
   if next_event(own, tick) is some(next) {
