@@ -127,3 +127,20 @@ test "a trace of nothing but unfinished requests is explained and ranked in 50 t
 
   expect text.ends_with("when the recording stopped: {begins.size.with_commas()}.\n")
 }
+
+test "however many devices and threads it has, a trace's turns take 50 times its size" {
+  (devices, threads) = each((1, 10_000), (100, 100), (10_000, 1))
+  var text = ""
+  for device in 0..devices { text.add("device d{device}\n") }
+  for thread in 0..threads { text.add("thread t{thread}\n") }
+  for thread in 0..threads {
+    for device in 0..devices { text.add("{thread} d{device} grant t{thread}\n") }
+  }
+
+  file = trace_text.pack("{text}{threads} stop")
+  built = tasks.isolated(limits: tasks.Limits { memory: (256 << 10) + 50 * file.size }, () => {
+    index.build(trace_file.open(file))
+  })
+
+  expect built.turns.size == devices
+}

@@ -65,3 +65,26 @@ awk -v n=200000 'BEGIN {
 "$PROGRAM" rank stuck --slowest 100 --unfinished --core-holders > all
 grep -q '^100.0%   200,000  20,000,100,000  .* own thread: waiting for a core$' all
 grep -qx 'Requests unfinished when the recording stopped: 200,000\.' all
+
+# A lock's holder sleeps through 400,000 turns of others, and is awaited for a tick at a time.
+awk -v n=400000 'BEGIN {
+  print "thread a\nthread sleeper\nthread busy\nthread other/0\nthread other/1\nlock l\ndevice disk"
+  print "0 a begin 1\n0 a sleep\n0 busy run 0"
+  for (i = 0; i < n; i++) {
+    print 2 * i " l grant sleeper\n" 2 * i " disk grant " (i == n / 2 ? "sleeper" : "other/" i % 2)
+    print 2 * i + 1 " l grant busy"
+  }
+  print 2 * n " sleeper wake disk\n" 2 * n " a wake l\n" 2 * n " a run 0\n" 2 * n " a end 1"
+  print 2 * n " stop"
+}' | "$PROGRAM" pack - -o turns
+"$PROGRAM" rank turns > all
+grep -q ' 200,000  .* disk: serving other, behind lock l$' all
+grep -q ' 199,999  .* unknown$' all
+
+# A million requests tie, and just the share that was asked for is ranked.
+awk -v n=1000000 'BEGIN {
+  print "thread t"
+  for (i = 0; i < n; i++) print i " t begin " n - i "\n" i + 1 " t end " n - i
+}' | "$PROGRAM" pack - -o ties
+"$PROGRAM" rank ties > all
+grep -qx 'The slowest 10,000 of 1,000,000 requests .* 1 tick\. Tied and not ranked: 990,000\.' all
