@@ -1,7 +1,7 @@
 # Notes
 
 ## Open questions
-- With `--unfinished`, what should happen to a request that has no `end`, if its own thread lost events between its `begin` and its `stop`? Its `end` may be among them, so it isn't known to have been still going. Counting it could blame a quick request for all that its thread did afterward, against rules 1 to 3. So it's left out, as it is without the option. The price is that a request that really was stuck can't be explained after such a loss.
+None.
 
 ## Rules that must always hold
 1. The pieces of a critical path cover my request's duration exactly: no gap, no overlap, and nothing outside it.
@@ -62,4 +62,4 @@
 - Its ticks are blamed by the usual rules, so a sleep that lasts until the stop is unknown.
 - The first line of `explain` says "is unfinished after" in place of "took". That of `rank` still says "took".
 - A closing line counts all the trace's unfinished requests, slow or not, unless there are none. It comes just before the count of those left out, which doesn't include them.
-- Any other request without a matching begin and end is still left out, and asking for it fails with the same message and exit code 1.
+- Any other request without a matching begin and end is still left out, and asking for it fails with the same message and exit code 1. That includes one whose own thread lost events after its begin, even if it really was stuck.

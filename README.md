@@ -138,7 +138,7 @@ A request is unfinished only if it began once and is known to have been going at
 | `dump TRACE` | Prints a trace as text |
 | `pack TEXT -o TRACE` | Turns that text back into a trace |
 
-Only `explain` and `rank` take `--core-holders` and `--unfinished`. An input of `-` is standard input. The exit code is 1 for an invalid trace or a request that can't be explained, 2 for a wrong option or a file that can't be read or written, and 3 if the answer was printed but damaged pages had to be skipped. A closed pipe ends the command quietly, with 141.
+Only `explain` and `rank` take `--core-holders` and `--unfinished`. An input of `-` is standard input. The exit code is 1 for an invalid trace or a request that can't be explained, 2 for a wrong option or a file that can't be read or written, and 3 if the answer was printed but damaged pages had to be skipped. A closed pipe ends the command quietly, with 141. If `explain` finds no request to explain, it first says how many events are known to be missing, if any are.
 
 `pack` refuses a text that declares no thread, lock or device, with exit code 1, and then neither creates nor changes its output. It also refuses to overwrite its input, but it can't tell that a pipe was fed from its own output file, as in `cat a.txt | blocked pack - -o a.txt`.
 
@@ -158,6 +158,8 @@ In the binary form, each thread, lock and device numbers its own events, so a lo
 
 A recorder should begin by saying who holds each lock and device, with a `grant`, or that nobody does, with a `release`. The time before a lock's or a device's first event is unknown, unless that event is its `stop`.
 
+Requests that overlap on one thread each get all of its waits, since a trace doesn't say which of them a wait was for.
+
 The whole index is kept in memory. On four cores, ranking a 443 MB trace with 59 million events and 5 million requests takes about 4 seconds and 1.5 GB. Memory grows in proportion to the trace, plus the table of causes that's printed, which repeats their names. With `--core-holders`, that ranking takes about 1.5 times as long and 1.8 GB, and memory grows in the same way, however many threads and cores there are.
 
 Time can grow with the square of the trace, since each slow request's path is walked by itself, and each wait is followed to the end of its chain. Ranking 20,000 requests that all queue for one lock takes 2 seconds. One request that switches 8,000 times between chains that are 8,000 threads deep takes 1 second, and `explain` prints each of those chains in full. With `--core-holders`, requests that all wait for one core are slow in the same way as those that queue for one lock. With `--unfinished`, so are many requests that one thread never ends, since each lasts until its stop.
@@ -171,25 +173,26 @@ Proved, for every trace, with or without `--core-holders` and `--unfinished`:
 - **Coverage.** A critical path's pieces cover the request's duration exactly, with no gap or overlap.
 - **Blame.** Every tick of a piece has the chain and the state that the events give it, by the short rule in [src/blame.stet](src/blame.stet).
 - **No bystanders.** A chain begins with the request's own thread. At each tick, each later member either ended the sleep that the one before it was in, or held the lock that comes before it.
+- **Last turns.** Once a device has served a sleeper for the last time in a sleep, its work for others gets no blame for that sleep. Just which ticks become unknown is the rule in [src/devices.stet](src/devices.stet), and the others keep their state.
 - **Unknown time.** If missing events hide a tick of any thread, lock or device on the chain, that tick is labeled unknown. And the last member of a chain is never said to be doing what its own next event rules out, such as being free just before a release. A lock is called free, or a device idle, only if its latest event was a release, or its event number 0 is its stop.
 - **Losses.** When events are lost, a request is either left out or keeps its begin and end, so a finished one is never taken for unfinished. Each of its ticks keeps its chain and state, or becomes unknown. This is proved only for requests that would be explained if nothing were lost. Losses can make two uses of an id look like one long request, or make a request that ended on another thread look unfinished.
 - **Cores.** With `--core-holders`, each tick of a wait has the core and the holder that the events give it, by the rule in [src/cores.stet](src/cores.stet). The core is the one that the waiting thread got next. A thread is named only if its own events put it on that core then. A core is called idle only if missing events hide no thread, and each running thread is on another core.
 - **Nothing else moves.** `--core-holders` changes no tick's chain or state. It only adds a core to the ticks that were waiting for one.
 - **Losses and cores.** When events are lost, each tick of a wait for a core keeps its core and its holder, or stays idle, or becomes unknown. The one exception is a core with two or more holders, where one of them may get named.
 - **Totals.** A request's total for each cause is the number of its ticks that have that cause, and the totals add up to its duration.
-- **Ranking.** The slow requests are those that `--slowest` or `--at-least` asks for, and each of their ticks is counted once, for its own cause. Every cause that delayed one is listed once, largest share first, with the right ticks, number of requests and worst id. Its part of each request is rounded down to a billionth, which can break an exact tie. Adding up those parts is proved, and turning the sum into a percentage is only tested.
-- **Freak delays.** A cause that delayed just one slow request comes below one that took at least P% of each of N slow requests, if N × P is over 100: say, 2% of each of 51. Requests that aren't slow don't count, so in a trace of 100 requests, the slowest 1% may be just the freak.
+- **Ranking.** The slow requests are those that `--slowest` or `--at-least` asks for, apart from any of no ticks. A share is rounded up and no larger, ties at the cut go to the lowest ids, and the count of those that tie and aren't ranked is right. No request that's left unranked is slower than one that's ranked. Each tick of a slow request is counted once, for its own cause. Every cause that delayed one is listed once, largest share first, with the right ticks, number of requests and worst id. Its part of each request is rounded down to a billionth, which can break an exact tie. Adding up those parts is proved, and turning the sum into a percentage is only tested.
+- **Freak delays.** A cause that delayed just one slow request comes below one that took at least P% of each of N slow requests, if N × P is over 100: say, 2% of each of 51. Requests that aren't ranked don't count, even if they tie with one that is, so in a trace of 100 requests, the slowest 1% may be just the freak.
 - **No crash or hang.** Whatever a file's bytes, decoding it, indexing it and finding a path can't panic, and come to an end. Adding up a path can't panic either. They can still run out of memory, or take a long time.
 
-The claims that check the rules themselves, on bystanders, unknown time, losses, cores, unfinished requests and freak delays, are in [src/promises.stet](src/promises.stet).
+The claims that check the rules themselves, on bystanders, last turns, unknown time, losses, cores, unfinished requests, unranked requests and freak delays, are in [src/promises.stet](src/promises.stet).
 
 Only tested:
 - That the rule for blame matches what really happened. Each tick is compared with what held the request up inside the simulated machine, and each core's holder with the thread that really had it.
 - That decoding gives back the events that were written. Damage is tested to be refused or reported, and never to make up an event.
-- All that's printed: each piece and total is compared with a plain model on random traces, and the ranking's table with worked examples. That includes that core lines which touch and read the same are one line, and that `--core-holders` leaves the first line of `explain` alone.
+- All that's printed: each piece and total is compared with a plain model on random traces, and the ranking's table with worked examples. That includes that a core's or a device's lines which touch and read the same are one line, and that `--core-holders` leaves the first line of `explain` alone.
 - That `--unfinished` breaks a finished request's path into the same lines, and the words and the closing line that it adds.
 - The order of causes that tie, the counts of what's missing, and why a request was left out.
-- That memory is in proportion to the trace, on traces with deep chains, many requests, finished or not, many causes, and many cores, threads and losses.
-- The command line, its options and its exit codes, the text form, `simulate`, and that every command finishes.
+- That memory is in proportion to the trace, on traces with deep chains, many requests, finished or not, many causes, many cores, threads and losses, and many devices and turns.
+- The command line, its options and its exit codes, the text form, what `pack` refuses, `simulate`, and that every command finishes.
 
 Checked at run time: the indexes and arithmetic in printing, `pack`, `dump` and `simulate`, and in adding up the ranking's shares, which would overflow at 9 billion slow requests.
