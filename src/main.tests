@@ -840,6 +840,7 @@ test "a request that may have been lost isn't just said not to exist" with scena
 
 test "however explain and rank end, they say how many events are missing" (seed: Int)
     with scenarios {
+  set_time_limit(120s)
   all = with_losses(random_events(seed), seed, each(0, 10, 90))
   missing = all
     .group_by(event => event.actor)
