@@ -2,7 +2,7 @@ import ./model {
   model_core_wait, model_held_core, model_occupancy, random_core_events, random_roster,
   thread_count, with_losses,
 }
-import ./trace_file
+import ./samples { contents_of }
 import ./trace_text
 
 fn cores_of(actors: [Actor], all: [Event]) -> Cores {
@@ -13,13 +13,10 @@ fn cores_of(actors: [Actor], all: [Event]) -> Cores {
 
 // Core 0 at each of the first ten ticks: its holder's name, a dot if it's idle, or a question mark.
 fn core_zero(events: Str) -> Text {
-  file = trace_text.pack("thread a\nthread b\nthread c\nlock l\ndevice d\n{events}")
-  trace = trace_file.open(file)
-  var reader = trace.reader(), all = List<Event>()
-  while reader.next() is some(event) { all.push(event) }
-  cores = cores_of(trace.roster.actors, all)
+  trace = contents_of(trace_text.pack("thread a\nthread b\nthread c\nlock l\ndevice d\n{events}"))
+  cores = cores_of(trace.actors, trace.events)
   ticks: List<Text> = List.filled_by(10, tick => match cores.occupancy_at(0, tick).0 {
-    :taken_by(holder) => trace.roster.actors[holder].name
+    :taken_by(holder) => trace.actors[holder].name
     :idle => "."
     :unknown => "?"
   })

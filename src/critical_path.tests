@@ -1,6 +1,6 @@
 import ./model {
-  lock_ids, model_blame, model_blame_with_cores, random_core_events, random_disk_events,
-  random_events, random_roster, with_losses,
+  lock_ids, model_blame_by_tick, random_core_events, random_disk_events, random_events,
+  random_roster, with_losses,
 }
 import ./samples { Blame, blame_by_tick, index_of, index_of_events }
 
@@ -223,10 +223,7 @@ test "every tick's blame matches a plain model" (seed: Int) {
   var walker = Walker.new(built)
   for request in built.requests {
     path = walker.walk(built, request)
-    expect blame_by_tick(built, path) == List.filled_by(
-      request.duration(),
-      i => model_blame(all, request.thread, request.begin + i),
-    )
+    expect blame_by_tick(built, path) == model_blame_by_tick(all, request)
     for piece in path.pieces {
       waiters = path.chain(built, piece).reversed()[1..].filter(actor => lock_ids.has(actor))
       expect piece.link.lock == waiters.first()
@@ -267,11 +264,7 @@ test "unfinished requests are blamed like any other, and change no finished one'
 
   for request in built.requests.filter(request => request.is_unfinished) {
     expect blame_by_tick(built, path_for(built, request))
-      == List.filled_by(request.duration(), i => if core_holders {
-        model_blame_with_cores(all, request.thread, request.begin + i)
-      } else {
-        model_blame(all, request.thread, request.begin + i)
-      })
+      == model_blame_by_tick(all, request, core_holders)
   }
 }
 
@@ -293,11 +286,7 @@ test "with core holders, every tick matches a plain model, and only waits for a 
   for request in built.requests {
     (path, plain_path) = (walker.walk(built, request), walker.walk(plain, request))
     blames = blame_by_tick(built, path)
-    expect blames == List.filled_by(
-      request.duration(),
-      i => model_blame_with_cores(all, request.thread, request.begin + i),
-    )
-
+    expect blames == model_blame_by_tick(all, request, core_holders: true)
     expect blames.map(blame => Blame { ..blame, core_wait: none })
       == blame_by_tick(plain, plain_path)
     expect other_pieces(path) == other_pieces(plain_path)

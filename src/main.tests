@@ -4,6 +4,7 @@ import server/scenarios {
 }
 import ./events { Event, Roster }
 import ./model { random_events, random_roster, with_losses }
+import ./samples { file_of }
 
 const tiny = "thread t\n0 t alarm\n5 t run 0\n9 t stop\n"
 
@@ -196,11 +197,12 @@ test "a recorder's mistake is refused, and no answer is printed" with scenarios 
   with_tool(() => {
     var roster = Roster.new()
     roster.add(:thread, "t")
-    var writer = trace_file.Writer.new(roster)
-    writer.add(Event { tick: 0, actor: 0, serial: 0, change: :begin(1) })
-    writer.add(Event { tick: 5, actor: 0, serial: 1, change: :end(1) })
-    writer.add(Event { tick: 6, actor: 0, serial: 2, change: :wake(1) })
-    write_file("trace", writer.finish())
+    write_file("trace", file_of(roster, [
+      Event { tick: 0, actor: 0, serial: 0, change: :begin(1) },
+      Event { tick: 5, actor: 0, serial: 1, change: :end(1) },
+      Event { tick: 6, actor: 0, serial: 2, change: :wake(1) },
+    ]))
+
     expect run_command(each("explain trace", "rank trace"))
       == failure(1, "at byte 37: the event names a thread, lock or device that wasn't declared")
   })
@@ -847,9 +849,7 @@ test "however explain and rank end, they say how many events are missing" (seed:
     .values()
     .sum(own => { own[own.size - 1].serial + 1 - own.size })
 
-  var writer = trace_file.Writer.new(random_roster())
-  for event in all { writer.add(event) }
-  file = writer.finish()
+  file = file_of(random_roster(), all)
   with_tool(() => {
     write_file("trace", file)
     for command in ["rank trace", "explain trace", "explain trace 1", "explain trace 999"] {

@@ -50,6 +50,20 @@ fn causes_within(megabytes: Int, shape: Shape) -> Int {
   })
 }
 
+// Allows 50 times the trace's size, and a little for what even an empty trace needs.
+fn in_proportion_to(file: [u8]) -> tasks.Limits {
+  tasks.Limits { memory: (256 << 10) + 50 * file.size }
+}
+
+// Explains the slowest request and ranks them all within that limit, and returns the ranking.
+fn ranked_in_proportion(file: [u8], core_holders: Bool = false, unfinished: Bool = false) -> Text {
+  tasks.isolated(limits: in_proportion_to(file), () => {
+    built = index.build(trace_file.open(file), core_holders, unfinished)
+    report.explain(built, built.slowest(), _ => {})
+    report.ranking_text(built, ranking.rank(built, :slowest(100)))
+  })
+}
+
 test "switching between deep chains takes little memory" {
   expect causes_within(4, Shape { ticks: 1000, chains: 2, depth: 1000 }) == 2
 }
@@ -74,13 +88,7 @@ test "whatever its shape, a trace is explained and ranked in 50 times its size" 
   }
 
   file = trace_text.pack(shape.text())
-  core_holders = each(false, true)
-  text = tasks.isolated(limits: tasks.Limits { memory: (256 << 10) + 50 * file.size }, () => {
-    built = index.build(trace_file.open(file), core_holders)
-    report.explain(built, built.slowest(), _ => {})
-    report.ranking_text(built, ranking.rank(built, :slowest(100)))
-  })
-
+  text = ranked_in_proportion(file, core_holders: each(false, true))
   count = (shape.slow * (shape.quick + 1)).with_commas()
   expect text.starts_with("{count} of {count} request")
 }
@@ -103,12 +111,7 @@ fn rounds_text(rounds: Int, hogs: Int) -> Text {
 
 test "however many cores, threads and losses it has, a trace's cores take 50 times its size" {
   file = trace_text.pack(rounds_text(4000, hogs: each(1, 4000)))
-  text = tasks.isolated(limits: tasks.Limits { memory: (256 << 10) + 50 * file.size }, () => {
-    built = index.build(trace_file.open(file), core_holders: true)
-    report.explain(built, built.slowest(), _ => {})
-    report.ranking_text(built, ranking.rank(built, :slowest(100)))
-  })
-
+  text = ranked_in_proportion(file, core_holders: true)
   expect text.contains("""
     33.3%         1  4,000         1  a core: taken by hog
     33.3%         1  4,000         1  unknown
@@ -119,12 +122,7 @@ test "however many cores, threads and losses it has, a trace's cores take 50 tim
 test "a trace of nothing but unfinished requests is explained and ranked in 50 times its size" {
   begins = List.filled_by(each(1, 20_000), id => "0 main begin {id}\n")
   file = trace_text.pack("thread main\n{begins.join("")}9 stop")
-  text = tasks.isolated(limits: tasks.Limits { memory: (256 << 10) + 50 * file.size }, () => {
-    built = index.build(trace_file.open(file), unfinished: true)
-    report.explain(built, built.slowest(), _ => {})
-    report.ranking_text(built, ranking.rank(built, :slowest(100)))
-  })
-
+  text = ranked_in_proportion(file, unfinished: true)
   expect text.ends_with("when the recording stopped: {begins.size.with_commas()}.\n")
 }
 
@@ -138,9 +136,6 @@ test "however many devices and threads it has, a trace's turns take 50 times its
   }
 
   file = trace_text.pack("{text}{threads} stop")
-  built = tasks.isolated(limits: tasks.Limits { memory: (256 << 10) + 50 * file.size }, () => {
-    index.build(trace_file.open(file))
-  })
-
+  built = tasks.isolated(limits: in_proportion_to(file), () => index.build(trace_file.open(file)))
   expect built.turns.size == devices
 }

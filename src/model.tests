@@ -117,7 +117,7 @@ fn model_is_done_with(all: [Event], sleeper: ActorId, tick: Int) -> Bool {
   (earlier.has(:serving(sleeper)) or earlier.has(:unknown)) and not later.has(:serving(sleeper))
 }
 
-pub fn model_blame(all: [Event], thread: ActorId, tick: Int) -> Blame {
+fn model_blame(all: [Event], thread: ActorId, tick: Int) -> Blame {
   var chain: List<ActorId> = [thread]
   loop {
     state = model_state(all, chain[chain.size - 1], tick)
@@ -197,9 +197,22 @@ pub fn model_core_wait(all: [Event], thread: ActorId, tick: Int) -> CoreWait? {
   CoreWait { core, occupancy: model_occupancy(all, core, tick) }
 }
 
-pub fn model_blame_with_cores(all: [Event], thread: ActorId, tick: Int) -> Blame {
+fn model_blame_with_cores(all: [Event], thread: ActorId, tick: Int) -> Blame {
   blame = model_blame(all, thread, tick)
   Blame { ..blame, core_wait: model_core_wait(all, blame.chain[blame.chain.size - 1], tick) }
+}
+
+// Returns the blame for each tick of a request.
+pub fn model_blame_by_tick(
+  all: [Event],
+  request: Request,
+  core_holders: Bool = false,
+) -> List<Blame> {
+  List.filled_by(request.end - request.begin, i => if core_holders {
+    model_blame_with_cores(all, request.thread, request.begin + i)
+  } else {
+    model_blame(all, request.thread, request.begin + i)
+  })
 }
 
 // The requests that began once, and whose thread then had every one of its events up to a stop,

@@ -1,7 +1,7 @@
 import ./events { Event }
 import ./model {
-  lock_ids, model_blame, model_blame_with_cores, random_core_events, random_disk_events,
-  random_events, random_roster, with_losses,
+  lock_ids, model_blame_by_tick, random_core_events, random_disk_events, random_events,
+  random_roster, with_losses,
 }
 import ./ranking
 import ./samples { Blame, index_of, index_of_events }
@@ -181,12 +181,7 @@ test "what's printed for each tick and each cause is what a plain model says" (s
   built = index_of_events(random_roster(), all, core_holders, unfinished: each(false, true))
   for request in built.requests.filter(request => request.end > request.begin) {
     duration = request.end - request.begin
-    blames = List.filled_by(duration, i => if core_holders {
-      model_blame_with_cores(all, request.thread, request.begin + i)
-    } else {
-      model_blame(all, request.thread, request.begin + i)
-    })
-
+    blames = model_blame_by_tick(all, request, core_holders)
     text = explanation_of(built, request)
     paragraphs = text.split_text("\n\n").list()
 

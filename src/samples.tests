@@ -1,14 +1,40 @@
 // Helpers that several modules' tests share.
 import ./cores { CoreWait }
 import ./critical_path { CriticalPath }
-import ./events { ActorId, Event, Roster }
+import ./events { Actor, ActorId, Event, Roster }
 import ./index { Index }
 import ./timeline { State }
 import ./trace_file
 import ./trace_text
 
+pub fn file_of(roster: Roster, all: [Event]) -> List<u8> {
+  var writer = trace_file.Writer.new(roster)
+  for event in all { writer.add(event) }
+  writer.finish()
+}
+
+// What can be read from a binary trace.
+pub data Contents { actors: List<Actor>, events: List<Event>, damaged_pages: Int }
+
+pub fn contents_of(file: [u8]) -> Contents {
+  trace = trace_file.open(file)
+  var reader = trace.reader(), all = List<Event>()
+  while reader.next() is some(event) { all.push(event) }
+  Contents { actors: trace.roster.actors, events: all, damaged_pages: reader.damaged_pages }
+}
+
 pub fn index_of(text: Str, core_holders: Bool = false, unfinished: Bool = false) -> Index {
   file = trace_text.pack(text)
+  index.build(trace_file.open(file), core_holders, unfinished)
+}
+
+pub fn index_of_events(
+  roster: Roster,
+  all: [Event],
+  core_holders: Bool = false,
+  unfinished: Bool = false,
+) -> Index {
+  file = file_of(roster, all)
   index.build(trace_file.open(file), core_holders, unfinished)
 }
 
@@ -28,16 +54,4 @@ pub fn blame_by_tick(built: Index, path: CriticalPath) -> List<Blame> {
   }
 
   blames
-}
-
-pub fn index_of_events(
-  roster: Roster,
-  all: [Event],
-  core_holders: Bool = false,
-  unfinished: Bool = false,
-) -> Index {
-  var writer = trace_file.Writer.new(roster)
-  for event in all { writer.add(event) }
-  file = writer.finish()
-  index.build(trace_file.open(file), core_holders, unfinished)
 }

@@ -1,4 +1,5 @@
 import random
+import ./samples { contents_of, file_of }
 
 // A thread "t" and a lock "l".
 fn small_roster() -> Roster {
@@ -10,18 +11,12 @@ fn small_roster() -> Roster {
 
 const header_size = 26
 
-fn encode(all: [Event]) -> List<u8> {
-  var writer = Writer.new(small_roster())
-  for event in all { writer.add(event) }
-  writer.finish()
-}
+fn encode(all: [Event]) -> List<u8> { file_of(small_roster(), all) }
 
 // Returns the events, and the number of damaged pages.
 fn decode(file: [u8]) -> (List<Event>, Int) {
-  trace = open(file)
-  var reader = trace.reader(), all = List<Event>()
-  while reader.next() is some(event) { all.push(event) }
-  (all, reader.damaged_pages)
+  contents = contents_of(file)
+  (contents.events, contents.damaged_pages)
 }
 
 // A trace with one page, which has these bytes and the right checksum.

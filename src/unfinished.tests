@@ -1,12 +1,11 @@
-import ./trace_file
+import ./samples { contents_of }
 import ./trace_text
 
 // The stop that request 1 was still going at, in a trace of the threads a and b.
 fn stop_in(lines: Str) -> Tick? {
-  file = trace_text.pack("thread a\nthread b\n{lines}")
-  trace = trace_file.open(file)
-  var watcher = Watcher.new(trace.roster.actors.size), reader = trace.reader()
-  while reader.next() is some(event) { watcher.add(event) }
+  trace = contents_of(trace_text.pack("thread a\nthread b\n{lines}"))
+  var watcher = Watcher.new(trace.actors.size)
+  for event in trace.events { watcher.add(event) }
   watcher.stop_of(1)
 }
 
