@@ -1,48 +1,33 @@
-// These tests run the real main on a simulated machine.
-import server/scenarios {
-  CommandResult, check_all_or_nothing, read_file, read_file_bytes, run_command, write_file,
-}
+// Tests of the command line as a whole, and helpers for those in commands/, which has a file for
+// each subject. They all run the real main, with fake files and streams.
+import server/scenarios { CommandResult, read_file_bytes, run_command, write_file }
 import ./events { Event, Roster }
 import ./model { random_events, random_roster, with_losses }
 import ./samples { file_of }
 
-const tiny = "thread t\n0 t alarm\n5 t run 0\n9 t stop\n"
+pub const tiny = "thread t\n0 t alarm\n5 t run 0\n9 t stop\n"
 
 const slow_second: [u8] = embed "../examples/slow-second.txt"
 const busy_cores: [u8] = embed "../examples/busy-cores.txt"
 const hung: [u8] = embed "../examples/hung.txt"
 
-fn with_tool(scene: fn()) {
+pub fn with_tool(scene: fn()) {
   scenarios.run(main, autostart: false, files: [("tiny.txt", tiny)], scene)
 }
 
-fn failure(exit_code: Int, message: Str) -> CommandResult {
+pub fn failure(exit_code: Int, message: Str) -> CommandResult {
   CommandResult { exit_code, stderr: "blocked: {message}\n" }
 }
 
 // What `explain` says when it finds no request, in a trace that's missing this many events.
-fn failure_after_losses(missing: Int, message: Str) -> CommandResult {
+pub fn failure_after_losses(missing: Int, message: Str) -> CommandResult {
   failure(1, "events known to be missing: {missing.with_commas()}\nblocked: {message}")
 }
 
-test "pack and dump undo each other" with scenarios {
-  with_tool(() => {
-    expect run_command(each("pack tiny.txt -o trace", "pack - -o trace"), input: tiny)
-      == CommandResult {}
-    expect run_command("dump trace") == CommandResult { stdout: tiny }
-  })
-}
-
-test "bad input is refused, and nothing is written" with scenarios {
+test "a file that's missing, or isn't a trace, is refused" with scenarios {
   with_tool(() => {
     expect run_command("dump x") == failure(2, "\"x\": no such file or folder")
     expect run_command("dump tiny.txt") == failure(1, "this isn't a binary trace")
-    expect run_command("pack - -o trace", input: "thread t\nlock t")
-      == failure(1, "line 2: the name is already in use")
-    expect read_file_bytes("trace") is none
-    expect run_command("pack tiny.txt -o ./tiny.txt")
-      == failure(2, "the output would overwrite the input")
-    expect read_file("tiny.txt") == tiny
   })
 }
 
@@ -53,10 +38,6 @@ test "damage is reported after the output" with scenarios {
     expect run_command("dump trace")
       == CommandResult { ..failure(3, "skipped 1 damaged page"), stdout: "thread t\n" }
   })
-}
-
-test "whatever fails, a trace is written whole or not at all" with scenarios {
-  with_tool(() => check_all_or_nothing("pack tiny.txt -o trace", reads: ["dump trace"]))
 }
 
 test "the spec's example: a second, of which the request's own thread ran for a millisecond"
@@ -796,33 +777,6 @@ test "of the requests that tie at the cut, those with the lowest ids are ranked"
         20.0%         1      4         1  own thread: asleep on a timer
 
         """,
-    }
-  })
-}
-
-test "an empty pipe doesn't wipe a good trace" with scenarios {
-  with_tool(() => {
-    write_file("live.trace", trace_text.pack(live))
-    expect run_command("pack - -o live.trace", input: "") == failure(1, "the text declares nothing")
-    expect read_file_bytes("live.trace") == trace_text.pack(live)
-  })
-}
-
-test "pack leaves its output alone, unless it has a thread, a lock or a device to put there"
-    with scenarios {
-  with_tool(() => {
-    first = each("", " \t\r\n", "# thread t\n", "thread t\n", "lock l\n", "device d\n")
-    text = first + each("", "\n", "9 stop")
-    write_file("text", text)
-    had_output = each(false, true)
-    if had_output { write_file("out", "precious") }
-
-    outcome = run_command(each("pack text -o out", "pack - -o out"), input: text)
-    if first.words().first() is some("thread" | "lock" | "device") {
-      expect outcome == CommandResult {} and run_command("dump out").stdout.starts_with(first)
-    } else {
-      expect outcome == failure(1, "the text declares nothing")
-      expect read_file("out") == if had_output { some("precious") } else { none }
     }
   })
 }
