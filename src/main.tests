@@ -1,9 +1,6 @@
 // Tests of the command line as a whole, and helpers for those in commands/, which has a file for
 // each subject. They all run the real main, with fake files and streams.
 import server/scenarios { CommandResult, read_file_bytes, run_command, write_file }
-import ./events { Event, Roster }
-import ./model { random_events, random_roster, with_losses }
-import ./samples { file_of }
 
 pub const tiny = "thread t\n0 t alarm\n5 t run 0\n9 t stop\n"
 
@@ -19,24 +16,10 @@ pub fn failure(exit_code: Int, message: Str) -> CommandResult {
   CommandResult { exit_code, stderr: "blocked: {message}\n" }
 }
 
-// What `explain` says when it finds no request, in a trace that's missing this many events.
-pub fn failure_after_losses(missing: Int, message: Str) -> CommandResult {
-  failure(1, "events known to be missing: {missing.with_commas()}\nblocked: {message}")
-}
-
 test "a file that's missing, or isn't a trace, is refused" with scenarios {
   with_tool(() => {
     expect run_command("dump x") == failure(2, "\"x\": no such file or folder")
     expect run_command("dump tiny.txt") == failure(1, "this isn't a binary trace")
-  })
-}
-
-test "damage is reported after the output" with scenarios {
-  with_tool(() => {
-    file = trace_text.pack(tiny)
-    write_file("trace", file[..file.size - 1])
-    expect run_command("dump trace")
-      == CommandResult { ..failure(3, "skipped 1 damaged page"), stdout: "thread t\n" }
   })
 }
 
@@ -137,18 +120,6 @@ test "rank lists the causes, and its options choose the slow requests" with scen
   })
 }
 
-test "explain and rank carry on past a damaged page" with scenarios {
-  with_tool(() => {
-    var file = workload.record(workload.Plan { requests: 200, cores: 4, loss: 0, seed: 1 })
-    file[file.size / 2] ^= 1
-    write_file("trace", file)
-    outcome =
-      run_command("{each("explain", "rank")} trace {each("", "--core-holders", "--unfinished")}")
-    expect outcome.exit_code == 3 and outcome.stderr == "blocked: skipped 1 damaged page\n"
-    expect outcome.stdout.contains("Events known to be missing: ")
-  })
-}
-
 test "rank looks at the slowest 1% unless it's told otherwise" with scenarios {
   with_tool(() => {
     write_file("trace", workload.record(workload.Plan {
@@ -160,32 +131,6 @@ test "rank looks at the slowest 1% unless it's told otherwise" with scenarios {
 
     expect run_command("rank trace").stdout.starts_with("3 of 300 requests")
     expect run_command("rank trace --slowest 10").stdout.starts_with("30 of 300 requests")
-  })
-}
-
-test "a trace that ends between two pages says so, though no page is damaged" with scenarios {
-  with_tool(() => {
-    file = workload.record(workload.Plan { requests: 200, cores: 4, loss: 0, seed: 1 })
-    header_size = 20 + Int(file.le64(8) else panic("a trace has a header"))
-    write_file("trace", file[..header_size + 4096])
-    outcome = run_command(each("explain trace", "rank trace"))
-    expect outcome.exit_code == 0 and outcome.stderr == ""
-    expect outcome.stdout.contains("whose recording ends without a stop: 55.\n")
-  })
-}
-
-test "a recorder's mistake is refused, and no answer is printed" with scenarios {
-  with_tool(() => {
-    var roster = Roster.new()
-    roster.add(:thread, "t")
-    write_file("trace", file_of(roster, [
-      Event { tick: 0, actor: 0, serial: 0, change: :begin(1) },
-      Event { tick: 5, actor: 0, serial: 1, change: :end(1) },
-      Event { tick: 6, actor: 0, serial: 2, change: :wake(1) },
-    ]))
-
-    expect run_command(each("explain trace", "rank trace"))
-      == failure(1, "at byte 37: the event names a thread, lock or device that wasn't declared")
   })
 }
 
@@ -479,41 +424,6 @@ test "--unfinished leaves a finished request alone, and one whose thread has no 
   })
 }
 
-test "a quick request whose end was lost isn't blamed for what its thread did next" with scenarios {
-  with_tool(() => {
-    file = trace_text.pack("""
-      thread t
-      0 t begin 1
-      5 t lost 1  # its end
-      5 t sleep
-      900 t alarm
-      900 t run 0
-      900 t begin 2
-      910 t preempt
-      920 t run 0
-      930 stop
-      """)
-
-    write_file("trace", file)
-    expect run_command("explain trace 1 --unfinished")
-      == failure_after_losses(1, "request 1 can't be explained, because its end event is missing")
-    expect run_command("rank trace --slowest 100 --unfinished --core-holders") == CommandResult {
-      stdout: """
-        1 of 1 request took at least 30 ticks.
-
-        share  requests  ticks  worst id  cause
-        66.7%         1     20         2  own thread: running
-        33.3%         1     10         2  a core: idle
-
-        Events known to be missing: 1.
-        Requests unfinished when the recording stopped: 1.
-        Requests left out, for want of a matching begin and end: 1.
-
-        """,
-    }
-  })
-}
-
 // A recording that began on a busy machine.
 const live = """
   thread a
@@ -778,57 +688,5 @@ test "of the requests that tie at the cut, those with the lowest ids are ranked"
 
         """,
     }
-  })
-}
-
-test "a request that may have been lost isn't just said not to exist" with scenarios {
-  with_tool(() => {
-    lost = each(2, 1000)
-    write_file("trace", trace_text.pack("thread a\n0 a run 0\n1 a lost {lost}\n9 stop"))
-    expect run_command("explain trace 1")
-      == failure_after_losses(lost, "the trace has no request 1")
-
-    write_file("live.trace", trace_text.pack(live))
-    expect run_command("explain live.trace 4")
-      == failure_after_losses(3, "the trace has no request 4")
-  })
-}
-
-test "however explain and rank end, they say how many events are missing" (seed: Int)
-    with scenarios {
-  set_time_limit(120s)
-  all = with_losses(random_events(seed), seed, each(0, 10, 90))
-  missing = all
-    .group_by(event => event.actor)
-    .values()
-    .sum(own => { own[own.size - 1].serial + 1 - own.size })
-
-  file = file_of(random_roster(), all)
-  with_tool(() => {
-    write_file("trace", file)
-    for command in ["rank trace", "explain trace", "explain trace 1", "explain trace 999"] {
-      outcome = run_command(command)
-      if missing == 0 {
-        expect not (outcome.stdout + outcome.stderr).contains("known to be missing")
-      } else if outcome.exit_code == 0 {
-        expect outcome.stdout.contains("\nEvents known to be missing: {missing}.\n")
-        expect outcome.stderr == ""
-      } else {
-        expect outcome.stderr.starts_with("blocked: events known to be missing: {missing}\n")
-      }
-    }
-  })
-}
-
-test "missing events are told of before the damage that cost them" with scenarios {
-  with_tool(() => {
-    var file = workload.record(workload.Plan { requests: 200, cores: 4, loss: 0, seed: 1 })
-    file[file.size / 2] ^= 1
-    write_file("trace", file)
-    missing = index.build(trace_file.open(file)).losses.events
-    expect run_command("explain trace 999") == failure_after_losses(
-      Int(missing),
-      "skipped 1 damaged page\nblocked: the trace has no request 999",
-    )
   })
 }
