@@ -1,6 +1,6 @@
 // Which request `explain` picks, and the path that it prints.
 import server/scenarios { CommandResult, run_command, write_file }
-import ../main { failure, slow_second, with_tool }
+import ../main { failure, slow_second, with_pool, with_tool }
 import ../trace_text
 
 test "the spec's example: a second, of which the request's own thread ran for a millisecond"
@@ -59,6 +59,52 @@ test "explain picks the slowest request, and says why it can't explain one" with
     expect run_command("explain trace") == CommandResult {
       exit_code: 1,
       stderr: "blocked: skipped 1 damaged page\nblocked: the trace has no complete request\n",
+    }
+  })
+}
+
+test "a pool is one cause, and a lock that's granted before the wakeup makes a circle"
+    with scenarios {
+  with_pool(() => {
+    expect run_command("explain pool.trace") == CommandResult {
+      stdout: """
+        Request 1 took 100 ticks, from 0 to 100. Its own thread, a, ran for at least 18.
+
+        after  ticks  critical path
+            0     10  a: running
+           10     20  a > worker/1: running
+           30     30  a > worker/1: asleep on a timer
+           60      5  a > worker/1: running
+           65     15  a > worker/2: running
+           80      8  a > lock l: free
+           88      4  a > lock l: unknown
+           92      8  a: running
+
+        share  ticks  cause
+        40.0%     40  worker: running
+        30.0%     30  worker: asleep on a timer
+        18.0%     18  own thread: running
+         8.0%      8  lock l: free
+         4.0%      4  unknown
+
+        Events known to be missing: 2.
+        Requests left out, for want of a matching begin and end: 1.
+
+        """,
+    }
+  })
+}
+
+test "a request of no ticks has just its first line, and the closing ones" with scenarios {
+  with_pool(() => {
+    expect run_command("explain pool.trace 2") == CommandResult {
+      stdout: """
+        Request 2 took 0 ticks, from 100 to 100. Its own thread, a, ran for 0.
+
+        Events known to be missing: 2.
+        Requests left out, for want of a matching begin and end: 1.
+
+        """,
     }
   })
 }

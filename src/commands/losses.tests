@@ -2,17 +2,12 @@
 import server/scenarios { CommandResult, run_command, write_file }
 import ../events { Event, Roster }
 import ../index
-import ../main { failure, tiny, with_tool }
+import ../main { failure, failure_after_losses, tiny, with_tool }
 import ../model { random_events, random_roster, with_losses }
 import ../samples { file_of }
 import ../trace_file
 import ../trace_text
 import ../workload
-
-// What `explain` says when it finds no request, in a trace that's missing this many events.
-fn failure_after_losses(missing: Int, message: Str) -> CommandResult {
-  failure(1, "events known to be missing: {missing.with_commas()}\nblocked: {message}")
-}
 
 fn simulated_trace() -> List<u8> {
   workload.record(workload.Plan { requests: 200, cores: 4, loss: 0, seed: 1 })

@@ -1,6 +1,6 @@
 // Which requests `rank` takes, and the table that it prints.
 import server/scenarios { CommandResult, run_command, write_file }
-import ../main { slow_second, with_tool }
+import ../main { failure, slow_second, with_pool, with_tool }
 import ../trace_text
 import ../workload
 
@@ -128,5 +128,33 @@ test "of the requests that tie at the cut, those with the lowest ids are ranked"
 
         """,
     }
+  })
+}
+
+test "a request of no ticks is counted, but not ranked" with scenarios {
+  with_pool(() => {
+    expect run_command("rank pool.trace --slowest 100") == CommandResult {
+      stdout: """
+        1 of 2 requests took at least 1 tick.
+
+        share  requests  ticks  worst id  cause
+        40.0%         1     40         1  worker: running
+        30.0%         1     30         1  worker: asleep on a timer
+        18.0%         1     18         1  own thread: running
+         8.0%         1      8         1  lock l: free
+         4.0%         1      4         1  unknown
+
+        Events known to be missing: 2.
+        Requests left out, for want of a matching begin and end: 1.
+
+        """,
+    }
+  })
+}
+
+test "--slowest and --at-least can't both be given" with scenarios {
+  with_pool(() => {
+    expect run_command("rank pool.trace --slowest 5 --at-least 10")
+      == failure(2, "give --slowest or --at-least, but not both (see --help)")
   })
 }

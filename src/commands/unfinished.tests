@@ -1,6 +1,6 @@
 // What `--unfinished` adds to `explain` and `rank`.
 import server/scenarios { CommandResult, run_command, write_file }
-import ../main { failure, with_tool }
+import ../main { failure, failure_after_losses, with_pool, with_tool }
 import ../trace_text
 
 const hung: [u8] = embed "../../examples/hung.txt"
@@ -121,5 +121,14 @@ test "--unfinished leaves a finished request alone, and one whose thread has no 
 
     expect run_command("explain hung.trace 4 --unfinished")
       == failure(1, "request 4 can't be explained, because its end event is missing")
+  })
+}
+
+test "--unfinished doesn't take in an id that's used twice" with scenarios {
+  with_pool(() => {
+    expect run_command("explain pool.trace 3 --unfinished") == failure_after_losses(
+      2,
+      "request 3 can't be explained, because it doesn't begin once and then end once, on the same thread",
+    )
   })
 }
