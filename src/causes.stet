@@ -5,8 +5,8 @@ part proofs/causes
 import ./blame { Blame, blame_at, core_wait_at }
 import ./cores { CoreWait, Occupancy }
 import ./critical_path {
-  CriticalPath, Piece, covers_exactly, ends_its_chain, is_path_for, names_declared_holder,
-  names_only_declared, nearest_lock,
+  CriticalPath, Piece, covers_exactly, ends_its_chain, is_path_for, names_only_declared,
+  nearest_lock,
 }
 import ./events { Actor, ActorId, Kind, max_actors }
 import ./index { Index, Request }
@@ -111,17 +111,16 @@ pub fn Groups.new(actors: [Actor]) -> Groups {
   Groups { firsts, actors: proof_only(actors) }
 }
 
-pub fn Groups.cause_of(self, piece: Piece, core_wait: CoreWait?) -> Cause {
+pub fn Groups.cause_of(self, piece: Piece) -> Cause {
   // Unknown time is never credited to a cause, and known time never becomes unknown.
-  claim (result is :unknown) == (piece.state is :unknown or core_wait?.occupancy is some(:unknown))
-  claim if ends_its_chain(@actors, piece.link) {
-    result == cause_of_piece(@actors, piece, core_wait)
-  }
+  claim (result is :unknown)
+    == (piece.state is :unknown or piece.core_wait?.occupancy is some(:unknown))
+  claim if ends_its_chain(@actors, piece.link) { result == cause_of_piece(@actors, piece) }
 
   if piece.state is :unknown { return :unknown }
   link = piece.link
   lock = link.lock.map(id => @firsts[id])
-  if core_wait is some(wait) {
+  if piece.core_wait is some(wait) {
     return match wait.occupancy {
       :taken_by(holder) => :core(:taken_by(@firsts[holder]), lock)
       :idle => :core(:idle, lock)
@@ -137,10 +136,6 @@ pub fn Groups.cause_of(self, piece: Piece, core_wait: CoreWait?) -> Cause {
 // Returns the ticks that each cause took, in order of its first appearance.
 pub fn Groups.tally(self, path: CriticalPath) -> Map<Cause, Int> {
   proved require every piece in path.pieces { names_only_declared(piece, @actors.size) }
-  proved require every at in 0..path.pieces.size {
-    names_declared_holder(path.core_wait(at), @actors.size)
-  }
-
   proved require path.pieces.is_empty()
     or covers_exactly(path.pieces, path.pieces[0].from, path.pieces[path.pieces.size - 1].to)
 
@@ -163,7 +158,7 @@ pub fn Groups.tally(self, path: CriticalPath) -> Map<Cause, Int> {
     invariant if has_sound_pieces(@actors, path) { are_totals(totals, @actors, path, done) }
     invariant every _, ticks in totals { done > 0 and 0 <= ticks <= path.pieces[done - 1].to }
 
-    totals.get_or_insert(@cause_of(piece, path.core_wait(done)), 0) += piece.ticks()
+    totals.get_or_insert(@cause_of(piece), 0) += piece.ticks()
   }
 
   totals

@@ -26,18 +26,17 @@ pub data Link {
 }
 
 // From the tick `from` up to `to`, the chain ended at `link`, whose actor was in this state.
-pub data Piece { from: Tick, to: Tick, link: Link, state: State }
+pub data Piece {
+  from: Tick,
+  to: Tick,
+  link: Link,
+  state: State,
+  core_wait: CoreWait? = none,  // Who had the core, if this is a wait that was followed to one.
+}
 
 pub fn Piece.ticks(self) -> Int { @to - @from }
 
-pub type CriticalPath {
-  pub readonly thread: ActorId,
-  pub readonly pieces: List<Piece>,
-  core_waits: List<CoreWait?> = [],  // One for each piece, but only if the index has cores.
-}
-
-// If the piece at this position is a wait that was followed to its core, returns who had the core.
-pub fn CriticalPath.core_wait(self, at: Int) -> CoreWait? { try @core_waits.get(at) }
+pub type CriticalPath { pub readonly thread: ActorId, pub readonly pieces: List<Piece> }
 
 // Returns who waited for whom during a piece, beginning with the request's own thread.
 pub fn CriticalPath.chain(self, index: Index, piece: Piece) -> List<ActorId> {
@@ -101,7 +100,8 @@ pub spec fn ends_its_chain(actors: [Actor], link: Link) -> Bool {
 pub spec fn names_only_declared(piece: Piece, actor_count: Int) -> Bool {
   piece.link.actor < actor_count
     and (piece.link.lock else piece.link.actor) < actor_count
-    and if piece.state is :serving(owner) { owner < actor_count }
+    and (if piece.state is :serving(owner) { owner < actor_count })
+    and if piece.core_wait?.occupancy is some(:taken_by(holder)) { holder < actor_count }
 }
 
 spec fn has_pieces_for(path: CriticalPath, index: Index, request: Request) -> Bool {
@@ -112,20 +112,14 @@ spec fn has_pieces_for(path: CriticalPath, index: Index, request: Request) -> Bo
     and (every piece in path.pieces { names_only_declared(piece, index.actors.size) })
 }
 
-// Whether the events give this core and occupancy, or none, to each one of the piece's ticks.
-pub spec fn has_core_wait(index: Index, thread: ActorId, piece: Piece, wait: CoreWait?) -> Bool {
-  (every tick in piece.from..piece.to { core_wait_at(index, thread, tick) == wait })
-    and names_declared_holder(wait, index.actors.size)
-}
-
-pub spec fn names_declared_holder(wait: CoreWait?, actor_count: Int) -> Bool {
-  if wait?.occupancy is some(:taken_by(holder)) { holder < actor_count }
+// Whether the events give the piece's core and occupancy, or none, to each one of its ticks.
+pub spec fn has_core_wait(index: Index, thread: ActorId, piece: Piece) -> Bool {
+  every tick in piece.from..piece.to { core_wait_at(index, thread, tick) == piece.core_wait }
 }
 
 pub spec fn is_path_for(path: CriticalPath, index: Index, request: Request) -> Bool {
-  has_pieces_for(path, index, request) and every at, piece in path.pieces {
-    has_core_wait(index, request.thread, piece, path.core_wait(at))
-  }
+  has_pieces_for(path, index, request)
+    and every piece in path.pieces { has_core_wait(index, request.thread, piece) }
 }
 
 // A link whose actor takes the blame back to the tick `floor`, and the span that the walk has
@@ -185,23 +179,17 @@ pub fn Walker.walk(edit self, index: Index, request: Request) -> CriticalPath {
       divided.add_wait(cores, piece)
       proof parts_continue_path(before, divided, index, request, cores, piece)
     } else {
-      divided.add(piece, none)
+      divided.pieces.push(piece)
     }
   }
 
   divided
 }
 
-fn CriticalPath.add(edit self, piece: Piece, core_wait: CoreWait?) {
-  @pieces.push(piece)
-  @core_waits.push(core_wait)
-}
-
 // Adds the parts of a wait for a core. Two waits that touch are already one piece if they have the
 // same chain, so only parts of this piece can need joining.
 fn CriticalPath.add_wait(edit self, cores: Cores, whole: Piece) {
   proved require whole.link.actor < cores.actor_count() and whole.from < whole.to
-  proved require @core_waits.size == @pieces.size
 
   claim never panics
   claim terminates
@@ -217,10 +205,10 @@ fn CriticalPath.add_wait(edit self, cores: Cores, whole: Piece) {
     (core_wait, end) = cores.wait_at(whole.link.actor, from)
     to = min(end, whole.to)
     last = @pieces.size - 1
-    if from > whole.from and @core_waits[last] == core_wait {
+    if from > whole.from and @pieces[last].core_wait == core_wait {
       @pieces[last].to = to
     } else {
-      @add(Piece { ..whole, from, to }, core_wait)
+      @pieces.push(Piece { ..whole, from, to, core_wait })
     }
 
     from = to
@@ -233,7 +221,8 @@ fn Walker.follow_wakeups(edit self, index: Index, request: Request) -> CriticalP
   claim never panics
   claim terminates
   claim @suits(index)
-  claim has_pieces_for(result, index, request) and result.core_waits.is_empty()
+  claim has_pieces_for(result, index, request)
+  claim every piece in result.pieces { piece.core_wait is none }
 
   // Nobody is blamed for merely waiting: the chain is followed to its end.
   claim every piece in result.pieces { piece.state is not :waiting_for(_) }

@@ -246,9 +246,9 @@ pub proof fn events_bear_out_cores(index: Index, request: Request) {
   require index.requests.has(request)
 
   spec path = path_for(index, request)
-  claim every at, piece in path.pieces {
+  claim every piece in path.pieces {
     every tick in piece.from..piece.to {
-      if path.core_wait(at) is some(wait) { is_borne_out(index, piece.link.actor, wait, tick) }
+      if piece.core_wait is some(wait) { is_borne_out(index, piece.link.actor, wait, tick) }
     }
   } by {
     core_wait_is_borne_out(index, request.thread, tick)
@@ -272,10 +272,10 @@ pub proof fn cores_only_divide_waits(plain: Index, detailed: Index, request: Req
     blame_is_the_same(plain, detailed, [request.thread], max(piece.from, plain_piece.from))
   }
 
-  claim every at, piece in path.pieces {
-    path.core_wait(at) is none or (detailed.cores is not none and piece.state is :waiting_for_core)
+  claim every piece in path.pieces {
+    piece.core_wait is none or (detailed.cores is not none and piece.state is :waiting_for_core)
   } by {
-    prove core_wait_at(detailed, request.thread, piece.from) == path.core_wait(at)
+    prove core_wait_at(detailed, request.thread, piece.from) == piece.core_wait
   }
 }
 
@@ -299,11 +299,11 @@ pub proof fn losses_never_change_holder(whole: Index, lossy: Index, request: Req
 
   spec truth = path_for(whole, request)
   spec path = path_for(lossy, request)
-  claim every at, piece in path.pieces {
-    every true_at, true_piece in truth.pieces {
+  claim every piece in path.pieces {
+    every true_piece in truth.pieces {
       every tick in max(piece.from, true_piece.from)..min(piece.to, true_piece.to) {
-        if path.core_wait(at) is some(found) {
-          truth.core_wait(true_at) is some(true_wait) and is_left_of(found, true_wait, whole, tick)
+        if piece.core_wait is some(found) {
+          true_piece.core_wait is some(true_wait) and is_left_of(found, true_wait, whole, tick)
         }
       }
     }
@@ -341,12 +341,12 @@ pub proof fn finished_request_stays(plain: Index, wider: Index, request: Request
 
   spec plain_path = path_for(plain, request)
   spec path = path_for(wider, request)
-  claim every at, piece in path.pieces {
-    every plain_at, plain_piece in plain_path.pieces {
+  claim every piece in path.pieces {
+    every plain_piece in plain_path.pieces {
       if max(piece.from, plain_piece.from) < min(piece.to, plain_piece.to) {
         piece.state == plain_piece.state
           and piece.link.chain == plain_piece.link.chain
-          and path.core_wait(at) == plain_path.core_wait(plain_at)
+          and piece.core_wait == plain_piece.core_wait
       }
     }
   } by {

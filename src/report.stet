@@ -2,7 +2,7 @@
 
 import unicode
 import ./causes { Cause, Groups, group_name }
-import ./cores { CoreWait, Occupancy }
+import ./cores { Occupancy }
 import ./critical_path { Piece, path_for }
 import ./events { Actor, ActorId, Kind }
 import ./index { Index, Request }
@@ -31,10 +31,10 @@ pub fn explain<E>(index: Index, request: Request, add: fn([u8]) fails E) {
   if duration > 0 {
     width = max(duration.with_commas().size, "ticks".size)
     add("\n{"after".pad_start(width)}  {"ticks".pad_start(width)}  critical path\n")
-    for at, piece in path.pieces {
+    for piece in path.pieces {
       after = (piece.from - request.begin).with_commas().pad_start(width)
       ticks = piece.ticks().with_commas().pad_start(width)
-      text = piece_text(index.actors, path.chain(index, piece), piece, path.core_wait(at))
+      text = piece_text(index.actors, path.chain(index, piece), piece)
       add("{after}  {ticks}  {text}\n")
     }
 
@@ -81,13 +81,13 @@ fn totals_table(actors: [Actor], totals: Map<Cause, Int>, duration: Int) -> Text
   unicode.format_table(rows, [:right, :right])
 }
 
-fn piece_text(actors: [Actor], chain: [ActorId], piece: Piece, core_wait: CoreWait?) -> Text {
+fn piece_text(actors: [Actor], chain: [ActorId], piece: Piece) -> Text {
   names = chain.map(id => {
     actor = actors[id]
     if actor.kind == :lock { "lock {actor.name}" } else { actor.name }
   })
 
-  if core_wait is some(wait) {
+  if piece.core_wait is some(wait) {
     doing = occupancy_text(wait.occupancy, id => actors[id].name)
     return "{names.join(" > ")} > core {wait.core}: {doing}"
   }

@@ -44,13 +44,9 @@ pub data Blame { chain: List<ActorId>, state: State, core_wait: CoreWait? = none
 // Returns the blame for each tick of the path's pieces.
 pub fn blame_by_tick(built: Index, path: CriticalPath) -> List<Blame> {
   var blames = List<Blame>()
-  for at, piece in path.pieces {
+  for piece in path.pieces {
     chain = path.chain(built, piece)
-    blames.grow_by(piece.ticks(), Blame {
-      chain,
-      state: piece.state,
-      core_wait: path.core_wait(at),
-    })
+    blames.grow_by(piece.ticks(), Blame { chain, state: piece.state, core_wait: piece.core_wait })
   }
 
   blames

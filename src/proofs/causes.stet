@@ -6,18 +6,14 @@ spec fn has_sound_pieces(actors: [Actor], path: CriticalPath) -> Bool {
   every piece in path.pieces { ends_its_chain(actors, piece.link) and piece.from < piece.to }
 }
 
-spec fn cause_of_piece(actors: [Actor], piece: Piece, core_wait: CoreWait?) -> Cause {
-  cause_for(actors, Blame { chain: piece.link.chain, state: piece.state }, core_wait)
+spec fn cause_of_piece(actors: [Actor], piece: Piece) -> Cause {
+  cause_for(actors, Blame { chain: piece.link.chain, state: piece.state }, piece.core_wait)
 }
 
 spec fn ticks_of_pieces(cause: Cause, actors: [Actor], path: CriticalPath, count: Int) -> Int {
   piece = path.pieces.get(count - 1) else return 0
   ticks_of_pieces(cause, actors, path, count - 1)
-    + if cause_of_piece(actors, piece, path.core_wait(count - 1)) == cause {
-      piece.to - piece.from
-    } else {
-      0
-    }
+    + if cause_of_piece(actors, piece) == cause { piece.to - piece.from } else { 0 }
 }
 
 spec fn are_totals(
@@ -76,7 +72,7 @@ proof fn pieces_count_ticks(
       request.begin,
       piece.from,
       piece.to,
-      cause_of_piece(index.actors, piece, path.core_wait(count - 1)),
+      cause_of_piece(index.actors, piece),
     )
   }
 }

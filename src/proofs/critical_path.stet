@@ -101,29 +101,28 @@ proof fn device_ends_chain(
   }
 }
 
-// Whether the piece could be in a path for this thread, with this core wait.
-spec fn is_sound(index: Index, thread: ActorId, piece: Piece, wait: CoreWait?) -> Bool {
+// Whether the piece could be in a path for this thread.
+spec fn is_sound(index: Index, thread: ActorId, piece: Piece) -> Bool {
   is_blamed_rightly(index, thread, piece)
     and ends_its_chain(index.actors, piece.link)
     and names_only_declared(piece, index.actors.size)
     and piece.state is not :waiting_for(_)
-    and has_core_wait(index, thread, piece, wait)
+    and has_core_wait(index, thread, piece)
 }
 
 spec fn is_divided_up_to(path: CriticalPath, index: Index, request: Request, end: Int) -> Bool {
   path.thread == request.thread
-    and path.core_waits.size == path.pieces.size
     and covers_exactly(path.pieces, request.begin, end)
-    and every at, piece in path.pieces {
-      is_sound(index, request.thread, piece, path.core_waits[at])
-    }
+    and every piece in path.pieces { is_sound(index, request.thread, piece) }
 }
 
-spec fn is_part(piece: Piece, wait: CoreWait?, cores: Cores, whole: Piece, end: Int) -> Bool {
+spec fn is_part(piece: Piece, cores: Cores, whole: Piece, end: Int) -> Bool {
   whole.from <= piece.from < piece.to <= end
     and identical(piece.link, whole.link)
     and piece.state == whole.state
-    and every tick in piece.from..piece.to { cores.tracked_wait(whole.link.actor, tick) == wait }
+    and every tick in piece.from..piece.to {
+      cores.tracked_wait(whole.link.actor, tick) == piece.core_wait
+    }
 }
 
 // Whether `after` is `before` and then the parts of `whole`, as far as the tick `end`.
@@ -136,15 +135,9 @@ spec fn adds_parts(
 ) -> Bool {
   (kept, size) = (before.pieces.size, after.pieces.size)
   after.thread == before.thread
-    and before.core_waits.size == kept <= size
-    and after.core_waits.size == size
-    and (every at in 0..kept {
-      identical(after.pieces[at], before.pieces[at])
-        and after.core_waits[at] == before.core_waits[at]
-    })
-    and (every at in kept..size {
-      is_part(after.pieces[at], after.core_waits[at], cores, whole, end)
-    })
+    and kept <= size
+    and (every at in 0..kept { identical(after.pieces[at], before.pieces[at]) })
+    and (every at in kept..size { is_part(after.pieces[at], cores, whole, end) })
     and (every at in kept + 1..size { after.pieces[at - 1].to == after.pieces[at].from })
     and if size == kept {
       end == whole.from
@@ -158,7 +151,7 @@ proof fn only_core_waits_divide(index: Index, request: Request, path: CriticalPa
 
   claim every piece in path.pieces {
     if index.cores is none or piece.state is not :waiting_for_core {
-      has_core_wait(index, request.thread, piece, none)
+      has_core_wait(index, request.thread, Piece { ..piece, core_wait: none })
     }
   }
 }
@@ -175,26 +168,20 @@ proof fn tick_has_tracked_wait(
   require whole.state is :waiting_for_core and whole.from <= tick < whole.to
 
   spec wait = cores.tracked_wait(whole.link.actor, tick)
-  claim core_wait_at(index, thread, tick) == wait and names_declared_holder(wait, index.actors.size)
+  claim core_wait_at(index, thread, tick) == wait
+  claim if wait?.occupancy is some(:taken_by(holder)) { holder < index.actors.size }
 
   following_adds_waits(index, [thread], tick)
   tracks_give_wait(cores, index.actors, index.events, whole.link.actor, tick)
 }
 
-proof fn part_is_sound(
-  index: Index,
-  thread: ActorId,
-  cores: Cores,
-  whole: Piece,
-  piece: Piece,
-  wait: CoreWait?,
-) {
+proof fn part_is_sound(index: Index, thread: ActorId, cores: Cores, whole: Piece, piece: Piece) {
   require index.cores is some(tracked) and identical(tracked, cores)
   require is_blamed_rightly(index, thread, whole) and ends_its_chain(index.actors, whole.link)
   require names_only_declared(whole, index.actors.size) and whole.state is :waiting_for_core
-  require is_part(piece, wait, cores, whole, whole.to)
+  require is_part(piece, cores, whole, whole.to)
 
-  claim is_sound(index, thread, piece, wait)
+  claim is_sound(index, thread, piece)
 
   tick_has_tracked_wait(index, thread, cores, whole, piece.from)
 }
@@ -217,8 +204,8 @@ proof fn parts_continue_path(
   claim is_divided_up_to(after, index, request, whole.to)
 
   prove every at in before.pieces.size..after.pieces.size {
-    is_sound(index, request.thread, after.pieces[at], after.core_waits[at])
+    is_sound(index, request.thread, after.pieces[at])
   } by {
-    part_is_sound(index, request.thread, cores, whole, after.pieces[at], after.core_waits[at])
+    part_is_sound(index, request.thread, cores, whole, after.pieces[at])
   }
 }
