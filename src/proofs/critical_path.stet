@@ -1,68 +1,107 @@
-// Why a path is right where it waits for a device, and once its waits for a core are divided.
+// Why the walk finds each piece's chain, and why a wait is still right once it's divided.
 
 part of critical_path
+
+// Whether the link ends its chain, which has only declared actors and none of them twice.
+spec fn is_declared_link(actors: [Actor], link: Link) -> Bool {
+  ends_its_chain(actors, link)
+    and link.actor < actors.size
+    and (link.lock else link.actor) < actors.size
+    and link.waiters < actors.size
+}
+
+// Whether the thread's waits lead to this chain at each of these ticks.
+spec fn leads_to(index: Index, thread: ActorId, chain: [ActorId], from: Int, to: Int) -> Bool {
+  every tick in from..to { blame_at(index, thread, tick) == follow(index, chain, tick) }
+}
+
+spec fn has_no_repeats(chain: [ActorId]) -> Bool {
+  every j, later in chain {
+    every i in 0..j { chain[i] != later }
+  }
+}
+
+// Whether the span at the cursor's position has the first of the ticks that are left, if any are.
+spec fn Cursor.is_in_place(self, index: Index) -> Bool {
+  @link.actor < index.timelines.size
+    and @from <= @to
+    and if @from < @to {
+      spans = index.timelines[@link.actor].spans
+      0 <= @position < spans.size
+        and spans[@position].start <= @from < (spans.get(@position + 1)?.start else @to)
+    }
+}
+
+// Whether the piece has the state that its last actor's own events give.
+spec fn is_recorded_piece(index: Index, piece: Piece) -> Bool {
+  piece.core_wait is none and every tick in piece.from..piece.to {
+    state_at(index, piece.link.actor, tick) == piece.state
+  }
+}
+
+// Whether the request's waits lead to this cursor at each of the ticks that it has left.
+spec fn is_reached(index: Index, request: Request, cursor: Cursor) -> Bool {
+  is_declared_link(index.actors, cursor.link)
+    and cursor.is_in_place(index)
+    and cursor.to <= request.end
+    and (cursor.link.waiters == 0 or index.actors[cursor.link.actor].kind != :device)
+    and leads_to(index, request.thread, cursor.link.chain, cursor.from, cursor.to)
+}
+
+// Whether the piece is right, apart from any core that it was waiting for.
+spec fn is_undivided(index: Index, thread: ActorId, piece: Piece) -> Bool {
+  piece.from < piece.to
+    and piece.core_wait is none
+    and is_blamed_rightly(index, thread, piece)
+    and ends_its_chain(index.actors, piece.link)
+    and names_only_declared(piece, index.actors.size)
+}
+
+// Whether the path has a wait's pieces up to this tick, and they end at this link.
+spec fn CriticalPath.has_divided(
+  self,
+  index: Index,
+  begin: Int,
+  wait: Piece,
+  link: Link,
+  end: Int,
+) -> Bool {
+  wait.from <= end <= wait.to
+    and @explains(index, begin, end)
+    and if end > wait.from { @pieces.last() is some(last) and identical(last.link, link) }
+}
+
+// Whether the last in the piece's chain is asleep on this device throughout.
+spec fn is_device_wait(index: Index, thread: ActorId, device: ActorId, wait: Piece) -> Bool {
+  wait.from < wait.to
+    and index.actors.get(device)?.kind == :device
+    and is_declared_link(index.actors, wait.link)
+    and not wait.link.chain.has(device)
+    and leads_to(index, thread, wait.link.chain, wait.from, wait.to)
+    and every tick in wait.from..wait.to {
+      state_at(index, wait.link.actor, tick) == :waiting_for(device)
+    }
+}
 
 // What a device's tick is put down to, for a thread that's asleep on it.
 spec fn device_state(index: Index, device: ActorId, sleeper: ActorId, tick: Int) -> State {
   if has_moved_on(index, device, sleeper, tick) { :unknown } else { state_at(index, device, tick) }
 }
 
-// Whether the sleeper waits for the frame's device from its floor up to the tick `end`.
-spec fn is_device_wait(index: Index, sleeper: ActorId, frame: Frame, end: Int) -> Bool {
-  device = frame.link.actor
-  sleeper < index.actors.size
-    and index.actors.get(device)?.kind == :device
-    and frame.floor < end
-    and 0 <= frame.position < index.timelines[device].spans.size
-    and end <= (index.timelines[device].spans.get(frame.position + 1)?.start else end)
-    and every tick in frame.floor..end { state_at(index, sleeper, tick) == :waiting_for(device) }
-}
-
-// Whether, among these ticks, the device has moved on just when it serves others from the cutoff
-// on.
-spec fn is_cutoff(
-  cutoff: Int,
+// Whether, for the rest of the sleep, the device has moved on just when it serves others from the
+// cutoff on.
+spec fn has_cutoff(
+  sleep: Sleep,
   index: Index,
   device: ActorId,
   sleeper: ActorId,
   from: Int,
-  to: Int,
 ) -> Bool {
-  every tick in from..to {
+  every tick in from..sleep.to {
     if state_at(index, device, tick) is :serving(owner) and owner != sleeper {
-      has_moved_on(index, device, sleeper, tick) == (tick >= cutoff)
+      has_moved_on(index, device, sleeper, tick) == (tick >= sleep.cutoff)
     }
   }
-}
-
-// Whether `after` is `before` and then the pieces of a wait for a device, from `end` back to
-// `from`.
-spec fn adds_device_pieces(
-  before: [Piece],
-  after: [Piece],
-  index: Index,
-  sleeper: ActorId,
-  link: Link,
-  from: Int,
-  end: Int,
-) -> Bool {
-  (kept, size) = (before.size, after.size)
-  kept <= size
-    and (every at in 0..kept { identical(after[at], before[at]) })
-    and (every at in kept..size {
-      piece = after[at]
-      from <= piece.from < piece.to <= end
-        and identical(piece.link, link)
-        and every tick in piece.from..piece.to {
-          device_state(index, link.actor, sleeper, tick) == piece.state
-        }
-    })
-    and (every at in kept + 1..size { after[at].to == after[at - 1].from })
-    and if size == kept {
-      from == end
-    } else {
-      after[kept].to == end and after[size - 1].from == from
-    }
 }
 
 proof fn turns_give_cutoff(index: Index, device: ActorId, sleeper: ActorId, tick: Tick) {
@@ -71,88 +110,43 @@ proof fn turns_give_cutoff(index: Index, device: ActorId, sleeper: ActorId, tick
 
   spec sleep = index.timelines[sleeper].sleep_at(tick)
   claim index.turns.get(device) is some(turns)
-    and is_cutoff(turns.cutoff(sleeper, sleep), index, device, sleeper, sleep.from, sleep.to)
+    and has_cutoff(
+      Sleep { cutoff: turns.cutoff(sleeper, sleep), to: sleep.to },
+      index,
+      device,
+      sleeper,
+      tick,
+    )
 
   own = events_of(index.events, sleeper)
   sleep_is_between_events(index.timelines[sleeper], index.actors[sleeper].kind, own, tick)
   only_own_sleep_counts(sleep, events_of(index.events, device), sleeper, own)
 }
 
-proof fn device_ends_chain(
+proof fn device_piece_is_sound(
   index: Index,
   thread: ActorId,
-  sleeper: ActorId,
-  frame: Frame,
-  end: Int,
+  device: ActorId,
+  wait: Piece,
+  piece: Piece,
 ) {
-  require is_reached(index, thread, frame, end) and index.actors[frame.link.actor].kind == :device
-  require frame.link.waiters > 0 and frame.link.chain[frame.link.waiters - 1] == sleeper
-
-  claim every tick in frame.floor..end {
-    state = device_state(index, frame.link.actor, sleeper, tick)
-    state_at(index, sleeper, tick) == :waiting_for(frame.link.actor)
-      and state is not :waiting_for(_)
-      and (if state is :serving(owner) { owner < index.actors.size })
-      and blame_at(index, thread, tick).chain == frame.link.chain
-      and blame_at(index, thread, tick).state == state
-  } by {
-    prove state_at(index, frame.link.actor, tick) is not :waiting_for(_)
-    following_adds_waits(index, [thread], tick)
+  require is_device_wait(index, thread, device, wait)
+    and wait.from <= piece.from < piece.to <= wait.to
+  require is_declared_link(index.actors, piece.link)
+    and piece.link.chain == wait.link.chain + [device]
+  require piece.core_wait is none and every tick in piece.from..piece.to {
+    device_state(index, device, wait.link.actor, tick) == piece.state
   }
-}
 
-// Whether the piece could be in a path for this thread.
-spec fn is_sound(index: Index, thread: ActorId, piece: Piece) -> Bool {
-  is_blamed_rightly(index, thread, piece)
-    and ends_its_chain(index.actors, piece.link)
-    and names_only_declared(piece, index.actors.size)
-    and piece.state is not :waiting_for(_)
-    and has_core_wait(index, thread, piece)
-}
+  claim is_sound(index, thread, piece)
 
-spec fn is_divided_up_to(path: CriticalPath, index: Index, request: Request, end: Int) -> Bool {
-  path.thread == request.thread
-    and covers_exactly(path.pieces, request.begin, end)
-    and every piece in path.pieces { is_sound(index, request.thread, piece) }
-}
-
-spec fn is_part(piece: Piece, cores: Cores, whole: Piece, end: Int) -> Bool {
-  whole.from <= piece.from < piece.to <= end
-    and identical(piece.link, whole.link)
-    and piece.state == whole.state
-    and every tick in piece.from..piece.to {
-      cores.tracked_wait(whole.link.actor, tick) == piece.core_wait
-    }
-}
-
-// Whether `after` is `before` and then the parts of `whole`, as far as the tick `end`.
-spec fn adds_parts(
-  before: CriticalPath,
-  after: CriticalPath,
-  cores: Cores,
-  whole: Piece,
-  end: Int,
-) -> Bool {
-  (kept, size) = (before.pieces.size, after.pieces.size)
-  after.thread == before.thread
-    and kept <= size
-    and (every at in 0..kept { identical(after.pieces[at], before.pieces[at]) })
-    and (every at in kept..size { is_part(after.pieces[at], cores, whole, end) })
-    and (every at in kept + 1..size { after.pieces[at - 1].to == after.pieces[at].from })
-    and if size == kept {
-      end == whole.from
-    } else {
-      after.pieces[kept].from == whole.from and after.pieces[size - 1].to == end
-    }
-}
-
-proof fn only_core_waits_divide(index: Index, request: Request, path: CriticalPath) {
-  require has_pieces_for(path, index, request)
-
-  claim every piece in path.pieces {
-    if index.cores is none or piece.state is not :waiting_for_core {
-      has_core_wait(index, request.thread, Piece { ..piece, core_wait: none })
-    }
+  prove device_state(index, device, wait.link.actor, piece.from) == piece.state
+  prove every tick in piece.from..piece.to {
+    blame_at(index, thread, tick).chain == piece.link.chain
+      and blame_at(index, thread, tick).state == piece.state
+  } by {
+    prove state_at(index, device, tick) is not :waiting_for(_)
+    prove blame_at(index, thread, tick) == follow(index, piece.link.chain, tick)
   }
 }
 
@@ -160,52 +154,37 @@ proof fn tick_has_tracked_wait(
   index: Index,
   thread: ActorId,
   cores: Cores,
-  whole: Piece,
+  wait: Piece,
   tick: Tick,
 ) {
   require index.cores is some(tracked) and identical(tracked, cores)
-  require is_blamed_rightly(index, thread, whole) and ends_its_chain(index.actors, whole.link)
-  require whole.state is :waiting_for_core and whole.from <= tick < whole.to
+  require is_blamed_rightly(index, thread, wait) and ends_its_chain(index.actors, wait.link)
+  require wait.state is :waiting_for_core and wait.from <= tick < wait.to
 
-  spec wait = cores.tracked_wait(whole.link.actor, tick)
-  claim core_wait_at(index, thread, tick) == wait
-  claim if wait?.occupancy is some(:taken_by(holder)) { holder < index.actors.size }
+  spec found = cores.tracked_wait(wait.link.actor, tick)
+  claim core_wait_at(index, thread, tick) == found
+  claim if found?.occupancy is some(:taken_by(holder)) { holder < index.actors.size }
 
   following_adds_waits(index, [thread], tick)
-  tracks_give_wait(cores, index.actors, index.events, whole.link.actor, tick)
+  tracks_give_wait(cores, index.actors, index.events, wait.link.actor, tick)
 }
 
-proof fn part_is_sound(index: Index, thread: ActorId, cores: Cores, whole: Piece, piece: Piece) {
+proof fn core_piece_is_sound(
+  index: Index,
+  thread: ActorId,
+  cores: Cores,
+  wait: Piece,
+  piece: Piece,
+) {
   require index.cores is some(tracked) and identical(tracked, cores)
-  require is_blamed_rightly(index, thread, whole) and ends_its_chain(index.actors, whole.link)
-  require names_only_declared(whole, index.actors.size) and whole.state is :waiting_for_core
-  require is_part(piece, cores, whole, whole.to)
+  require is_undivided(index, thread, wait) and wait.state is :waiting_for_core
+  require wait.from <= piece.from < piece.to <= wait.to
+  require identical(piece.link, wait.link) and piece.state == wait.state
+  require every tick in piece.from..piece.to {
+    cores.tracked_wait(wait.link.actor, tick) == piece.core_wait
+  }
 
   claim is_sound(index, thread, piece)
 
-  tick_has_tracked_wait(index, thread, cores, whole, piece.from)
-}
-
-proof fn parts_continue_path(
-  before: CriticalPath,
-  after: CriticalPath,
-  index: Index,
-  request: Request,
-  cores: Cores,
-  whole: Piece,
-) {
-  require index.cores is some(tracked) and identical(tracked, cores)
-  require is_blamed_rightly(index, request.thread, whole)
-    and ends_its_chain(index.actors, whole.link)
-  require names_only_declared(whole, index.actors.size) and whole.state is :waiting_for_core
-  require is_divided_up_to(before, index, request, whole.from) and whole.from < whole.to
-  require adds_parts(before, after, cores, whole, whole.to)
-
-  claim is_divided_up_to(after, index, request, whole.to)
-
-  prove every at in before.pieces.size..after.pieces.size {
-    is_sound(index, request.thread, after.pieces[at])
-  } by {
-    part_is_sound(index, request.thread, cores, whole, after.pieces[at])
-  }
+  tick_has_tracked_wait(index, thread, cores, wait, piece.from)
 }
