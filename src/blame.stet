@@ -69,7 +69,7 @@ pub spec fn includes(chain: [ActorId], id: Int) -> Bool {
 }
 
 pub spec fn count_outside(chain: [ActorId], actor_count: Int) -> Int {
-  claim result >= 0
+  claim 0 <= result <= max(actor_count, 0)
 
   if actor_count <= 0 { return 0 }
   count_outside(chain, actor_count - 1) + if includes(chain, actor_count - 1) { 0 } else { 1 }

@@ -8,7 +8,8 @@ part proofs/critical_path
 
 import hint
 import ./blame {
-  blame_at, core_wait_at, follow, following_adds_waits, has_moved_on, includes, state_at,
+  blame_at, chain_uses_up_actors, core_wait_at, count_outside, follow, following_adds_waits,
+  has_moved_on, includes, state_at,
 }
 import ./cores { CoreWait, Cores, tracks_give_wait }
 import ./devices { only_own_sleep_counts }
@@ -33,6 +34,7 @@ fn Link.followed_by(self, next: ActorId, actors: [Actor]) -> Link {
     and result.actor == next
     and result.chain == @chain + [next]
 
+  proof chain_uses_up_actors(@chain, next, actors.size)
   lock = if actors[@actor].kind == :lock { @actor } else { @lock }
   Link { actor: next, waiters: @waiters + 1, lock, chain: proof_only(@chain + [next]) }
 }
@@ -144,6 +146,8 @@ pub spec fn is_path_for(path: CriticalPath, index: Index, request: Request) -> B
 data Cursor { link: Link, from: Tick, to: Tick, position: Int }
 
 fn Cursor.new(index: Index, link: Link, from: Tick, to: Tick) -> Cursor {
+  proved require link.actor < index.actors.size
+
   Cursor { link, from, to, position: index.timelines[link.actor].position_of(from) }
 }
 
@@ -154,6 +158,7 @@ fn Cursor.next_piece(edit self, index: Index) -> Piece {
   proved require @is_in_place(index) and not @is_done()
 
   claim @is_in_place(index) and is_recorded_piece(index, result)
+  claim if result.state is :waiting_for(next) { next < index.actors.size }
 
   spans = index.timelines[@link.actor].spans
   to = min(spans.get(@position + 1)?.start else @to, @to)
@@ -165,6 +170,8 @@ fn Cursor.next_piece(edit self, index: Index) -> Piece {
 
 // Puts back the end of the last piece, from this tick on, if it reached that far.
 fn Cursor.put_back(edit self, from: Tick) {
+  proved require @position > 0
+
   if from < @from {
     hint.cold_path()  // Without this, a long queue for a disk takes a fifth longer to rank.
     @from = from

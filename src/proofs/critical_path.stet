@@ -2,12 +2,12 @@
 
 part of critical_path
 
-// Whether the link ends its chain, which has only declared actors and none of them twice.
+// Whether the link ends its chain, names only declared actors, and can't outgrow the roster.
 spec fn is_declared_link(actors: [Actor], link: Link) -> Bool {
   ends_its_chain(actors, link)
     and link.actor < actors.size
     and (link.lock else link.actor) < actors.size
-    and link.waiters < actors.size
+    and link.waiters + count_outside(link.chain, actors.size) <= actors.size
 }
 
 // Whether the thread's waits lead to this chain at each of these ticks.
@@ -187,4 +187,9 @@ proof fn core_piece_is_sound(
   claim is_sound(index, thread, piece)
 
   tick_has_tracked_wait(index, thread, cores, wait, piece.from)
+  prove every tick in piece.from..piece.to {
+    core_wait_at(index, thread, tick) == piece.core_wait
+  } by {
+    tick_has_tracked_wait(index, thread, cores, wait, tick)
+  }
 }
