@@ -1,3 +1,4 @@
+import ./index { Scope }
 import ./model {
   lock_ids, model_blame_by_tick, random_core_events, random_disk_events, random_events,
   random_roster, with_losses,
@@ -254,8 +255,9 @@ test "unfinished requests are blamed like any other, and change no finished one'
 ) {
   all = with_losses(random_core_events(seed), seed, each(0, 3))
   core_holders = each(false, true)
-  plain = index_of_events(random_roster(), all, core_holders)
-  built = index_of_events(random_roster(), all, core_holders, unfinished: true)
+  plain = index_of_events(random_roster(), all, Scope { core_holders })
+  scope = Scope { core_holders, unfinished: true }
+  built = index_of_events(random_roster(), all, scope)
   for request in plain.requests {
     (path, plain_path) = (path_for(built, request), path_for(plain, request))
     expect blame_by_tick(built, path) == blame_by_tick(plain, plain_path)
@@ -264,7 +266,7 @@ test "unfinished requests are blamed like any other, and change no finished one'
 
   for request in built.requests.filter(request => request.is_unfinished) {
     expect blame_by_tick(built, path_for(built, request))
-      == model_blame_by_tick(all, request, core_holders)
+      == model_blame_by_tick(all, request, scope)
   }
 }
 
@@ -280,13 +282,13 @@ test "with core holders, every tick matches a plain model, and only waits for a 
 ) {
   all = with_losses(random_core_events(seed), seed, each(0, 10))
   plain = index_of_events(random_roster(), all)
-  built = index_of_events(random_roster(), all, core_holders: true)
+  built = index_of_events(random_roster(), all, Scope { core_holders: true })
   expect built.requests == plain.requests
   var walker = Walker.new(built)
   for request in built.requests {
     (path, plain_path) = (walker.walk(built, request), walker.walk(plain, request))
     blames = blame_by_tick(built, path)
-    expect blames == model_blame_by_tick(all, request, core_holders: true)
+    expect blames == model_blame_by_tick(all, request, Scope { core_holders: true })
     expect blames.map(blame => Blame { ..blame, core_wait: none })
       == blame_by_tick(plain, plain_path)
     expect other_pieces(path) == other_pieces(plain_path)

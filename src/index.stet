@@ -2,6 +2,7 @@
 
 part proofs/index
 
+import cli
 import ./cores { Cores, Tracker }
 import ./devices { Turns }
 import ./events {
@@ -78,6 +79,15 @@ pub data Losses {
   damaged_pages: Int,
 }
 
+// What an index takes in beyond the finished requests and their wakeups. Each field is also an
+// option of `explain` and `rank`, and the comment beside it is that option's help.
+pub data Scope {
+  core_holders: Bool = false,  // say who had the core that a thread was waiting for
+  unfinished: Bool = false,    // include requests that were still going when the recording stopped
+}
+
+pub Scope is cli.Cli
+
 pub type Index {
   pub readonly actors: List<Actor>,
   pub readonly timelines: List<Timeline>,   // In the same order as `actors`.
@@ -146,17 +156,17 @@ pub fn Index.unfinished_count(self) -> Int {
 // A request's begin or end event.
 data Mark { id: RequestId, tick: Tick, thread: ActorId, is_end: Bool }
 
-pub fn build(trace: Trace, core_holders: Bool = false, unfinished: Bool = false) -> Index {
+pub fn build(trace: Trace, scope: Scope = Scope {}) -> Index {
   claim never panics
   claim terminates
   claim if succeeds { result.actors == trace.roster.actors }
-  claim if succeeds { (result.cores is not none) == core_holders }
-  claim if succeeds { result.includes_unfinished == unfinished }
+  claim if succeeds { (result.cores is not none) == scope.core_holders }
+  claim if succeeds { result.includes_unfinished == scope.unfinished }
 
   actors = trace.roster.actors
   var builders = actors.map(actor => Builder.new(actor.kind)), marks = List<Mark>()
-  var tracker: Tracker? = if core_holders { Tracker.new(actors) } else { none }
-  var watcher: Watcher? = if unfinished { Watcher.new(actors.size) } else { none }
+  var tracker: Tracker? = if scope.core_holders { Tracker.new(actors) } else { none }
+  var watcher: Watcher? = if scope.unfinished { Watcher.new(actors.size) } else { none }
   var reader = trace.reader()
   while reader.next() is some(event) {
     decreases reader.bytes_left()
@@ -166,12 +176,12 @@ pub fn build(trace: Trace, core_holders: Bool = false, unfinished: Bool = false)
     }
 
     invariant marks == marks_in(reader.checker.admitted)
-    invariant (tracker is not none) == core_holders
+    invariant (tracker is not none) == scope.core_holders
     invariant if tracker is some(active) {
       active.actors == actors and active.events == reader.checker.admitted
     }
 
-    invariant (watcher is not none) == unfinished
+    invariant (watcher is not none) == scope.unfinished
     invariant if watcher is some(active) {
       active.actor_count() == actors.size and active.events == reader.checker.admitted
     }
@@ -213,7 +223,7 @@ pub fn build(trace: Trace, core_holders: Bool = false, unfinished: Bool = false)
     timelines,
     turns,
     requests,
-    includes_unfinished: unfinished,
+    includes_unfinished: scope.unfinished,
     incomplete,
     losses,
     cores,

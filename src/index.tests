@@ -74,7 +74,7 @@ test "an unfinished request lasts until its thread's stop, and all other defects
     9 lossy stop
     """
 
-  built = index_of(text, unfinished: true)
+  built = index_of(text, Scope { unfinished: true })
   expect built.unfinished_count() == 2
     and built.requests == [
       Request { id: 1, thread: 0, is_unfinished: true, begin: 1, end: 9 },
@@ -100,13 +100,13 @@ test "the unfinished requests are a plain model's, and no loss makes one up" (se
   whole = random_core_events(seed)
   all = with_losses(whole, seed, each(0, 3, 30))
   plain = index_of_events(random_roster(), all)
-  built = index_of_events(random_roster(), all, unfinished: true)
+  built = index_of_events(random_roster(), all, Scope { unfinished: true })
   added = model_unfinished(all)
   expect built.requests == (plain.requests + added).sorted_by(request => request.id)
   expect built.incomplete
     == plain.incomplete.filter(entry => not added.any(request => request.id == entry.0))
 
-  truth = index_of_events(random_roster(), whole, unfinished: true)
+  truth = index_of_events(random_roster(), whole, Scope { unfinished: true })
   expect truth.incomplete == [] and built.requests.all(request => truth.requests.has(request))
 }
 

@@ -1,5 +1,6 @@
 import ./cores { CoreWait, Occupancy }
 import ./critical_path { Walker }
+import ./index { Scope }
 import ./samples { Blame, blame_by_tick, index_of_events }
 
 const client_count = 4
@@ -96,7 +97,7 @@ test "the blame found from the events is what really held each request up" (seed
 
 test "a core's holder is the thread that really had it" (seed: Int) {
   (all, truth, statuses) = run_at_random(seed, each(1, 2, 3))
-  built = index_of_events(test_roster(), all, core_holders: true)
+  built = index_of_events(test_roster(), all, Scope { core_holders: true })
   var walker = Walker.new(built)
   for request in built.requests {
     for i, blame in blame_by_tick(built, walker.walk(built, request)) {

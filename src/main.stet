@@ -4,7 +4,7 @@ import cli
 import io
 import system
 import ./events { RequestId, Tick }
-import ./index { Index }
+import ./index { Index, Scope }
 import ./ranking
 import ./report
 import ./trace_file
@@ -16,9 +16,9 @@ data Options { command: Command }
 
 type Command =
   // print the critical path of a request, or of the slowest one
-  | explain(trace: cli.FileOrDash, request: RequestId?, Detail)
+  | explain(trace: cli.FileOrDash, request: RequestId?, Scope)
   // rank the causes that slow requests share
-  | rank(trace: cli.FileOrDash, Selection)
+  | rank(trace: cli.FileOrDash, Selection, Scope)
   // record a trace of a server on a simulated machine
   | simulate(Simulation)
   // print a binary trace as text
@@ -26,16 +26,9 @@ type Command =
   // turn a text trace into a binary one
   | pack(text: cli.FileOrDash, Output)
 
-data Detail {
-  core_holders: Bool,  // say who had the core that a thread was waiting for
-  unfinished: Bool,    // include requests that were still going when the recording stopped
-}
-
 data Selection {
   slowest: ranking.Percent?,  // look at this share of the requests, and not the slowest 1%
   at_least: Tick?,            // or look at those that took this long
-  core_holders: Bool,         // say who had the core that a thread was waiting for
-  unfinished: Bool,           // include requests that were still going when the recording stopped
 } where slowest is none or at_least is none, "give --slowest or --at-least, but not both"
 
 data Simulation {
@@ -51,7 +44,6 @@ data Output {
 }
 
 Options is cli.Cli { command as "COMMAND" }
-Detail is cli.Cli
 
 Selection is cli.Cli {
   slowest as "--slowest PERCENT", at_least as "--at-least TICKS"
@@ -76,13 +68,13 @@ fn report_damage(pages: Int) -> u8 {
   complain(exit_damaged, "skipped {pages.with_noun("damaged page", "damaged pages")}")
 }
 
-fn load_index(source: cli.FileOrDash, core_holders: Bool, unfinished: Bool) -> Index {
+fn load_index(source: cli.FileOrDash, scope: Scope) -> Index {
   file = read_all(source)
-  index.build(trace_file.open(file), core_holders, unfinished)
+  index.build(trace_file.open(file), scope)
 }
 
-fn explain(source: cli.FileOrDash, id: RequestId?, detail: Detail) -> u8 {
-  loaded = load_index(source, detail.core_holders, detail.unfinished)
+fn explain(source: cli.FileOrDash, id: RequestId?, scope: Scope) -> u8 {
+  loaded = load_index(source, scope)
   request = (if id is some(wanted) { loaded.request(wanted) } else { loaded.slowest() }) catch e {
     // The request may have been among what was lost.
     if loaded.losses.events > 0 {
@@ -98,14 +90,14 @@ fn explain(source: cli.FileOrDash, id: RequestId?, detail: Detail) -> u8 {
   report_damage(loaded.losses.damaged_pages)
 }
 
-fn rank(source: cli.FileOrDash, selection: Selection) -> u8 {
+fn rank(source: cli.FileOrDash, selection: Selection, scope: Scope) -> u8 {
   slowness: ranking.Slowness = if selection.at_least is some(ticks) {
     :at_least(ticks)
   } else {
     :slowest(selection.slowest else default_slowest_percent)
   }
 
-  loaded = load_index(source, selection.core_holders, selection.unfinished)
+  loaded = load_index(source, scope)
   text = report.ranking_text(loaded, ranking.rank(loaded, slowness))
   io.with_stdout(add => add(text))
   report_damage(loaded.losses.damaged_pages)
@@ -141,8 +133,8 @@ fn pack(source: cli.FileOrDash, out: Path) -> u8 {
 
 fn run(command: Command) -> u8 {
   match command {
-    :explain(source, id, detail) => explain(source, id, detail)
-    :rank(source, selection) => rank(source, selection)
+    :explain(source, id, scope) => explain(source, id, scope)
+    :rank(source, selection, scope) => rank(source, selection, scope)
     :simulate(options) => simulate(options)
     :dump(source) => dump(source)
     :pack(source, output) => pack(source, output.out.path())

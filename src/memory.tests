@@ -1,6 +1,6 @@
 // Traces that are small, but whose requests have a great many waits or causes between them.
 import tasks
-import ./index
+import ./index { Scope }
 import ./ranking
 import ./report
 import ./samples { index_of }
@@ -56,9 +56,9 @@ fn in_proportion_to(file: [u8]) -> tasks.Limits {
 }
 
 // Explains the slowest request and ranks them all within that limit, and returns the ranking.
-fn ranked_in_proportion(file: [u8], core_holders: Bool = false, unfinished: Bool = false) -> Text {
+fn ranked_in_proportion(file: [u8], scope: Scope = Scope {}) -> Text {
   tasks.isolated(limits: in_proportion_to(file), () => {
-    built = index.build(trace_file.open(file), core_holders, unfinished)
+    built = index.build(trace_file.open(file), scope)
     report.explain(built, built.slowest(), _ => {})
     report.ranking_text(built, ranking.rank(built, :slowest(100)))
   })
@@ -88,7 +88,7 @@ test "whatever its shape, a trace is explained and ranked in 50 times its size" 
   }
 
   file = trace_text.pack(shape.text())
-  text = ranked_in_proportion(file, core_holders: each(false, true))
+  text = ranked_in_proportion(file, Scope { core_holders: each(false, true) })
   count = (shape.slow * (shape.quick + 1)).with_commas()
   expect text.starts_with("{count} of {count} request")
 }
@@ -111,7 +111,7 @@ fn rounds_text(rounds: Int, hogs: Int) -> Text {
 
 test "however many cores, threads and losses it has, a trace's cores take 50 times its size" {
   file = trace_text.pack(rounds_text(4000, hogs: each(1, 4000)))
-  text = ranked_in_proportion(file, core_holders: true)
+  text = ranked_in_proportion(file, Scope { core_holders: true })
   expect text.contains("""
     33.3%         1  4,000         1  a core: taken by hog
     33.3%         1  4,000         1  unknown
@@ -122,7 +122,7 @@ test "however many cores, threads and losses it has, a trace's cores take 50 tim
 test "a trace of nothing but unfinished requests is explained and ranked in 50 times its size" {
   begins = List.filled_by(each(1, 20_000), id => "0 main begin {id}\n")
   file = trace_text.pack("thread main\n{begins.join("")}9 stop")
-  text = ranked_in_proportion(file, unfinished: true)
+  text = ranked_in_proportion(file, Scope { unfinished: true })
   expect text.ends_with("when the recording stopped: {begins.size.with_commas()}.\n")
 }
 

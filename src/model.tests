@@ -2,7 +2,7 @@
 import random
 import ./cores { CoreWait, Occupancy }
 import ./events { ActorId, Change, Event, Roster }
-import ./index { Request }
+import ./index { Request, Scope }
 import ./samples { Blame }
 import ./timeline { State }
 
@@ -203,12 +203,8 @@ fn model_blame_with_cores(all: [Event], thread: ActorId, tick: Int) -> Blame {
 }
 
 // Returns the blame for each tick of a request.
-pub fn model_blame_by_tick(
-  all: [Event],
-  request: Request,
-  core_holders: Bool = false,
-) -> List<Blame> {
-  List.filled_by(request.end - request.begin, i => if core_holders {
+pub fn model_blame_by_tick(all: [Event], request: Request, scope: Scope = Scope {}) -> List<Blame> {
+  List.filled_by(request.end - request.begin, i => if scope.core_holders {
     model_blame_with_cores(all, request.thread, request.begin + i)
   } else {
     model_blame(all, request.thread, request.begin + i)

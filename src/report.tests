@@ -1,4 +1,5 @@
 import ./events { Event }
+import ./index { Scope }
 import ./model {
   lock_ids, model_blame_by_tick, random_core_events, random_disk_events, random_events,
   random_roster, with_losses,
@@ -12,8 +13,8 @@ fn explanation_of(built: Index, request: Request) -> Text {
   output.utf8_lossy()
 }
 
-fn explanation(text: Str, core_holders: Bool = false, unfinished: Bool = false) -> Text {
-  built = index_of(text, core_holders, unfinished)
+fn explanation(text: Str, scope: Scope = Scope {}) -> Text {
+  built = index_of(text, scope)
   explanation_of(built, built.requests[0])
 }
 
@@ -86,7 +87,7 @@ test "unfinished requests are counted after the other losses, and before those l
       3 b begin 2
       4 a stop
       """,
-    unfinished: true,
+    Scope { unfinished: true },
   ) == """
     Request 1 is unfinished after 1 tick, from 3 to 4. Its own thread, a, ran for 1.
 
@@ -106,14 +107,14 @@ test "unfinished requests are counted after the other losses, and before those l
 
 test "a count of unfinished requests can stand alone, and isn't printed if there are none" {
   begins = List.filled_by(1000, id => "4 a begin {id}\n").join("")
-  expect explanation("thread a\n{begins}4 stop", unfinished: true) == """
+  expect explanation("thread a\n{begins}4 stop", Scope { unfinished: true }) == """
     Request 0 is unfinished after 0 ticks, from 4 to 4. Its own thread, a, ran for 0.
 
     Requests unfinished when the recording stopped: 1,000.
 
     """
 
-  expect explanation("thread a\n4 a begin 1\n4 a end 1\n4 stop", unfinished: true)
+  expect explanation("thread a\n4 a begin 1\n4 a end 1\n4 stop", Scope { unfinished: true })
     == "Request 1 took 0 ticks, from 4 to 4. Its own thread, a, ran for 0.\n"
 }
 
@@ -178,10 +179,11 @@ test "what's printed for each tick and each cause is what a plain model says" (s
   }
 
   all = with_losses(whole, seed, each(0, 10))
-  built = index_of_events(random_roster(), all, core_holders, unfinished: each(false, true))
+  scope = Scope { core_holders, unfinished: each(false, true) }
+  built = index_of_events(random_roster(), all, scope)
   for request in built.requests.filter(request => request.end > request.begin) {
     duration = request.end - request.begin
-    blames = model_blame_by_tick(all, request, core_holders)
+    blames = model_blame_by_tick(all, request, scope)
     text = explanation_of(built, request)
     paragraphs = text.split_text("\n\n").list()
 
@@ -267,7 +269,7 @@ test "a trace with the largest ticks and losses is still explained and ranked" (
     Event { ..event, tick: event.tick * scale, serial: event.serial + lost }
   })
 
-  built = index_of_events(random_roster(), stretched, core_holders: each(false, true))
+  built = index_of_events(random_roster(), stretched, Scope { core_holders: each(false, true) })
   for request in built.requests {
     expect explanation_of(built, request)
       .starts_with("Request {request.id} took {(request.end - request.begin).with_commas()} tick")
@@ -304,7 +306,7 @@ test "waits that touch are one line only if they read the same, and one that end
       10 a stop
       10 hog stop
       """,
-    core_holders: true,
+    Scope { core_holders: true },
   ) == """
     Request 1 took 10 ticks, from 0 to 10. Its own thread, a, ran for 0.
 
@@ -338,7 +340,7 @@ test "a core's unknown ticks are one line whatever hid them, and don't change th
       10 a stop
       10 b stop
       """,
-    core_holders: true,
+    Scope { core_holders: true },
   ) == """
     Request 1 took 10 ticks, from 0 to 10. Its own thread, a, ran for 1.
 

@@ -2,7 +2,7 @@
 import ./cores { CoreWait }
 import ./critical_path { CriticalPath }
 import ./events { Actor, ActorId, Event, Roster }
-import ./index { Index }
+import ./index { Index, Scope }
 import ./timeline { State }
 import ./trace_file
 import ./trace_text
@@ -23,19 +23,14 @@ pub fn contents_of(file: [u8]) -> Contents {
   Contents { actors: trace.roster.actors, events: all, damaged_pages: reader.damaged_pages }
 }
 
-pub fn index_of(text: Str, core_holders: Bool = false, unfinished: Bool = false) -> Index {
+pub fn index_of(text: Str, scope: Scope = Scope {}) -> Index {
   file = trace_text.pack(text)
-  index.build(trace_file.open(file), core_holders, unfinished)
+  index.build(trace_file.open(file), scope)
 }
 
-pub fn index_of_events(
-  roster: Roster,
-  all: [Event],
-  core_holders: Bool = false,
-  unfinished: Bool = false,
-) -> Index {
+pub fn index_of_events(roster: Roster, all: [Event], scope: Scope = Scope {}) -> Index {
   file = file_of(roster, all)
-  index.build(trace_file.open(file), core_holders, unfinished)
+  index.build(trace_file.open(file), scope)
 }
 
 // Who waited for whom at one tick, and what the last of them was doing.
