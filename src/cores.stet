@@ -183,7 +183,7 @@ fn Cores.occupancy_at(self, core: u32, tick: Tick) -> (Occupancy, Tick) {
 }
 
 // Builds Cores. Each event settles its thread's role since the one before it.
-pub type Tracker {
+pub type CoresBuilder {
   cores: Cores,
   threads: List<Thread?>,  // For each actor. It's none for a lock or a device.
   pub readonly actors: ProofOnly<List<Actor>>,
@@ -194,18 +194,18 @@ pub type Tracker {
   claim has_waits(@cores.awaited, @actors, @events)
   claim has_settled_doubt(@cores.doubt, @actors, @events)
 
-pub fn Tracker.new(actors: [Actor]) -> Tracker {
+pub fn CoresBuilder.new(actors: [Actor]) -> CoresBuilder {
   claim result.actors == actors and result.events.is_empty()
 
   awaited = List.filled(actors.size, Track<u32?>.new(none))
-  Tracker {
+  CoresBuilder {
     cores: Cores { holders: Map(), doubt: Track.new(false), awaited },
     threads: actors.map(actor => if actor.kind == :thread { some(Thread {}) } else { none }),
     actors: proof_only(actors),
   }
 }
 
-pub fn Tracker.add(edit self, event: Event) {
+pub fn CoresBuilder.add(edit self, event: Event) {
   proved require event.actor < @actors.size
   proved require every earlier in @events { earlier.tick <= event.tick }
 
@@ -290,7 +290,7 @@ fn add_holder(edit holders: Track<Occupancy>, thread: ActorId, from: Tick, to: T
   holders.set_from(to, :idle)
 }
 
-pub fn Tracker.finish(take self) -> Cores {
+pub fn CoresBuilder.finish(take self) -> Cores {
   proved require @actors.size <= max_actors
 
   claim never panics

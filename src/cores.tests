@@ -6,9 +6,9 @@ import ./samples { contents_of }
 import ./trace_text
 
 fn cores_of(actors: [Actor], all: [Event]) -> Cores {
-  var tracker = Tracker.new(actors)
-  for event in all { tracker.add(event) }
-  tracker.finish()
+  var builder = CoresBuilder.new(actors)
+  for event in all { builder.add(event) }
+  builder.finish()
 }
 
 // Core 0 at each of the first ten ticks: its holder's name, a dot if it's idle, or a question mark.

@@ -3,13 +3,13 @@
 part proofs/index
 
 import cli
-import ./cores { Cores, Tracker }
+import ./cores { Cores, CoresBuilder }
 import ./devices { Turns }
 import ./events {
   Actor, ActorId, Event, RequestId, Tick, are_in_order, events_for, events_of, is_declared,
   max_actors, stops_come_last,
 }
-import ./timeline { Builder, Timeline, agrees_with, are_seams_of }
+import ./timeline { TimelineBuilder, Timeline, agrees_with, are_seams_of }
 import ./trace_file { Reader, Trace }
 import ./unfinished { Watcher, stop_after }
 
@@ -164,20 +164,25 @@ pub fn build(trace: Trace, scope: Scope = Scope {}) -> Index {
   claim if succeeds { result.includes_unfinished == scope.unfinished }
 
   actors = trace.roster.actors
-  var builders = actors.map(actor => Builder.new(actor.kind)), marks = List<Mark>()
-  var tracker: Tracker? = if scope.core_holders { Tracker.new(actors) } else { none }
+  var timeline_builders = actors.map(actor => TimelineBuilder.new(actor.kind)), marks = List<Mark>()
+  var cores_builder: CoresBuilder? = if scope.core_holders {
+    CoresBuilder.new(actors)
+  } else {
+    none
+  }
+
   var watcher: Watcher? = if scope.unfinished { Watcher.new(actors.size) } else { none }
   var reader = trace.reader()
   while reader.next() is some(event) {
     decreases reader.bytes_left()
-    invariant builders.size == actors.size and reader.checker.actor_count() == actors.size
-    invariant every id, builder in builders {
+    invariant timeline_builders.size == actors.size and reader.checker.actor_count() == actors.size
+    invariant every id, builder in timeline_builders {
       builder.kind == actors[id].kind and builder.events == events_of(reader.checker.admitted, id)
     }
 
     invariant marks == marks_in(reader.checker.admitted)
-    invariant (tracker is not none) == scope.core_holders
-    invariant if tracker is some(active) {
+    invariant (cores_builder is not none) == scope.core_holders
+    invariant if cores_builder is some(active) {
       active.actors == actors and active.events == reader.checker.admitted
     }
 
@@ -186,8 +191,8 @@ pub fn build(trace: Trace, scope: Scope = Scope {}) -> Index {
       active.actor_count() == actors.size and active.events == reader.checker.admitted
     }
 
-    builders[event.actor].add(event)
-    if edit tracker is some(active) { active.add(event) }
+    timeline_builders[event.actor].add(event)
+    if edit cores_builder is some(active) { active.add(event) }
     if edit watcher is some(active) { active.add(event) }
     if event.change is :begin(id) | :end(id) {
       is_end = event.change is :end(_)
@@ -196,14 +201,14 @@ pub fn build(trace: Trace, scope: Scope = Scope {}) -> Index {
   }
 
   losses = Losses {
-    events: builders.sum(builder => i128(builder.lost_events)),
-    unstopped_actors: builders.count(builder => not builder.has_stopped()),
+    events: timeline_builders.sum(builder => i128(builder.lost_events)),
+    unstopped_actors: timeline_builders.count(builder => not builder.has_stopped()),
     damaged_pages: reader.damaged_pages,
   }
 
   all = all_events(reader)
   var timelines = List<Timeline>()
-  for done, builder in take builders {
+  for done, builder in take timeline_builders {
     invariant timelines.size == done and every id, line in timelines {
       agrees_with(line.spans, Int.max_value(), actors[id].kind, events_of(all, id))
     }
@@ -216,7 +221,7 @@ pub fn build(trace: Trace, scope: Scope = Scope {}) -> Index {
   }
 
   turns = turns_of(actors, timelines, all)
-  cores: Cores? = if take tracker is some(active) { active.finish() } else { none }
+  cores: Cores? = if take cores_builder is some(active) { active.finish() } else { none }
   (requests, incomplete) = pair_all(marks, watcher, all)
   Index {
     actors,

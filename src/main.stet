@@ -34,7 +34,7 @@ data Selection {
 data Simulation {
   out: cli.File,                   // where to write the trace
   requests: Size = 10_000,         // how many requests to serve
-  cores: workload.Cores = 4,       // how many cores the machine has
+  cores: workload.CoreCount = 4,   // how many cores the machine has
   loss: workload.LossPercent = 0,  // lose about this share of the events
   seed: Int = 1,                   // the same seed gives the same run
 }

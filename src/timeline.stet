@@ -122,7 +122,7 @@ pub proof fn sleep_is_between_events(line: Timeline, kind: Kind, events: [Event]
 type Phase = asleep | runnable | running | owned(ActorId) | unowned | unseen | stopped
 
 // Builds a Timeline. Its spans cover the ticks before `now`, which is that of the latest event.
-pub type Builder {
+pub type TimelineBuilder {
   pub readonly kind: Kind,
   phase: Phase,
   now: Tick = 0,
@@ -145,13 +145,13 @@ pub type Builder {
   claim @seams.is_sorted() and every seam in @seams { seam < @now }
   claim are_seams_of(@seams, @spans, @now, @events)
 
-pub fn Builder.new(kind: Kind) -> Builder {
+pub fn TimelineBuilder.new(kind: Kind) -> TimelineBuilder {
   claim result.kind == kind and result.events.is_empty()
 
-  Builder { kind, phase: first_phase(kind) }
+  TimelineBuilder { kind, phase: first_phase(kind) }
 }
 
-pub fn Builder.add(edit self, event: Event) {
+pub fn TimelineBuilder.add(edit self, event: Event) {
   require event.tick >= @now, event.serial >= @next_serial
 
   claim @events == old @events + [event] and @kind == old @kind
@@ -196,9 +196,9 @@ proof fn one_more_event(kind: Kind, events: [Event], event: Event) {
   }
 }
 
-pub fn Builder.has_stopped(self) -> Bool { @phase is :stopped }
+pub fn TimelineBuilder.has_stopped(self) -> Bool { @phase is :stopped }
 
-pub fn Builder.finish(take self) -> Timeline {
+pub fn TimelineBuilder.finish(take self) -> Timeline {
   claim agrees_with(result.spans, Int.max_value(), old @kind, old @events)
   claim are_seams_of(result.seams, result.spans, Int.max_value(), old @events)
 

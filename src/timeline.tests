@@ -1,6 +1,6 @@
 // Each event is a tick, a serial number and a change.
 fn timeline_of(kind: Kind, all: [(Tick, Size, Change)]) -> Timeline {
-  var builder = Builder.new(kind)
+  var builder = TimelineBuilder.new(kind)
   for (tick, serial, change) in all { builder.add(Event { tick, actor: 0, serial, change }) }
   builder.finish()
 }

@@ -10,10 +10,10 @@ import ./events { ActorId, Kind, RequestId, Roster, Tick }
 import ./machine { Machine, Step }
 import ./trace_file { Writer }
 
-pub type Cores = u16 where it >= 1, "a machine needs a core"
+pub type CoreCount = u16 where it >= 1, "a machine needs a core"
 pub type LossPercent = Int where 0 <= it <= 100
 
-pub data Plan { requests: Size, cores: Cores, loss: LossPercent, seed: Int }
+pub data Plan { requests: Size, cores: CoreCount, loss: LossPercent, seed: Int }
 
 const ms = 1000
 const second = 1000 * ms
