@@ -2,7 +2,7 @@
 
 part proofs/cores
 
-import ./events { Actor, ActorId, Event, Tick, events_of, max_actors }
+import ./events { Actor, ActorId, Event, Tick, events_of, max_actors, next_serial, tick_of }
 import ./timeline { recorded_state, state_before, state_up_to }
 import ./track { Track }
 
@@ -121,9 +121,9 @@ fn Thread.role_before(self, next: Event) -> Role {
   }
 }
 
-fn Thread.is_followed_by(self, next: Event) -> Bool { next.serial == (@last?.serial else -1) + 1 }
+fn Thread.is_followed_by(self, next: Event) -> Bool { next.serial == next_serial(@last) }
 fn Thread.is_asleep(self) -> Bool { @last?.change is none | some(:sleep) }
-fn Thread.now(self) -> Tick { @last?.tick else 0 }
+fn Thread.now(self) -> Tick { tick_of(@last) }
 
 fn Thread.after(self, event: Event) -> Thread {
   core: u32? = match event.change {

@@ -27,6 +27,10 @@ pub type Change =
 // Each actor's events are numbered 0, 1, 2… in `serial`, so a lost one leaves a gap in the numbers.
 pub data Event { tick: Tick, actor: ActorId, serial: Size, change: Change }
 
+// Before its first event, an actor has no last one. It's then at tick 0, and number 0 comes next.
+pub fn tick_of(last: Event?) -> Tick { last?.tick else 0 }
+pub fn next_serial(last: Event?) -> Int { (last?.serial else -1) + 1 }
+
 // Whether time never goes back, and each actor's serial numbers rise.
 pub spec fn are_in_order(events: [Event]) -> Bool {
   every j, later in events {

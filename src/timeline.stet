@@ -1,6 +1,6 @@
 // What one thread, lock or device was doing at each tick, worked out from its own events.
 
-import ./events { ActorId, Change, Event, Kind, Tick }
+import ./events { ActorId, Change, Event, Kind, Tick, next_serial, tick_of }
 
 pub type State =
   | running
@@ -118,66 +118,53 @@ pub proof fn sleep_is_between_events(line: Timeline, kind: Kind, events: [Event]
   prove line.spans[line.position_of(tick)].state is :waiting_for(_)
 }
 
-// What an actor's latest event left it doing. Why a thread slept isn't known until it wakes.
-type Phase = asleep | runnable | running | owned(ActorId) | unowned | unseen | stopped
-
-// Builds a Timeline. Its spans cover the ticks before `now`, which is that of the latest event.
+// Builds a Timeline. Its spans cover the ticks before that of the latest event.
 pub type TimelineBuilder {
   pub readonly kind: Kind,
-  phase: Phase,
-  now: Tick = 0,
-  next_serial: Int = 0,
+  last: Event? = none,
   spans: List<Span> = [],
   seams: List<Tick> = [],
   pub readonly lost_events: Int = 0,
   pub readonly events: ProofOnly<List<Event>> = proof_only([]),  // All that were added.
 }
-  claim if @events.last() is some(last) {
-    @now == last.tick and @next_serial == last.serial + 1 and @phase == phase_after(last.change)
-  } else {
-    @now == 0 and @next_serial == 0 and @phase == first_phase(@kind)
-  }
-  claim 0 <= @lost_events <= @next_serial
-  claim every event in @events { event.tick <= @now }
-  claim every span in @spans { span.start < @now }
-  claim rises_from_zero(@spans) and (@now == 0 or not @spans.is_empty())
-  claim agrees_with(@spans, @now, @kind, @events)
-  claim @seams.is_sorted() and every seam in @seams { seam < @now }
-  claim are_seams_of(@seams, @spans, @now, @events)
+  claim @last == @events.last()
+  claim 0 <= @lost_events <= next_serial(@last)
+  claim every event in @events { event.tick <= tick_of(@last) }
+  claim every span in @spans { span.start < tick_of(@last) }
+  claim rises_from_zero(@spans) and (tick_of(@last) == 0 or not @spans.is_empty())
+  claim agrees_with(@spans, tick_of(@last), @kind, @events)
+  claim @seams.is_sorted() and every seam in @seams { seam < tick_of(@last) }
+  claim are_seams_of(@seams, @spans, tick_of(@last), @events)
 
 pub fn TimelineBuilder.new(kind: Kind) -> TimelineBuilder {
   claim result.kind == kind and result.events.is_empty()
 
-  TimelineBuilder { kind, phase: first_phase(kind) }
+  TimelineBuilder { kind }
 }
 
 pub fn TimelineBuilder.add(edit self, event: Event) {
-  require event.tick >= @now, event.serial >= @next_serial
+  proved require event.tick >= tick_of(@last), event.serial >= next_serial(@last)
 
   claim @events == old @events + [event] and @kind == old @kind
 
   // If events are missing, the ticks since the last one that was seen end up in an unknown span.
-  claim if event.serial > old @next_serial and event.tick > old @now {
-    @spans.last() is some(last) and last.state is :unknown and last.start <= old @now
+  claim if event.serial > next_serial(old @last) and event.tick > tick_of(old @last) {
+    @spans.last() is some(last) and last.state is :unknown and last.start <= tick_of(old @last)
   }
 
   // What was already recorded stays as it was.
   claim @spans.size >= (old @spans).size and @spans[..(old @spans).size] == old @spans
 
   proof one_more_event(@kind, @events, event)
-  if event.tick > @now {
-    // If even one event is missing, anything could have happened since the last one that we saw.
-    is_next = event.serial == @next_serial
-    state = if is_next { state_between(@kind, @phase, event.change) } else { State.unknown }
-    prove state == state_up_to(@kind, @events.last(), event)
-    if state is :waiting_for(_) and @spans.last()?.state == state { @seams.push(@now) }
-    continue_as(edit @spans, @now, state)
+  now = tick_of(@last)
+  if event.tick > now {
+    state = state_before(@kind, @last, event)
+    if state is :waiting_for(_) and @spans.last()?.state == state { @seams.push(now) }
+    continue_as(edit @spans, now, state)
   }
 
-  @lost_events += event.serial - @next_serial
-  @next_serial = event.serial + 1
-  @phase = phase_after(event.change)
-  @now = event.tick
+  @lost_events += event.serial - next_serial(@last)
+  @last = event
   @events = proof_only(@events + [event])
 }
 
@@ -196,14 +183,14 @@ proof fn one_more_event(kind: Kind, events: [Event], event: Event) {
   }
 }
 
-pub fn TimelineBuilder.has_stopped(self) -> Bool { @phase is :stopped }
+pub fn TimelineBuilder.has_stopped(self) -> Bool { @last?.change is some(:stop) }
 
 pub fn TimelineBuilder.finish(take self) -> Timeline {
   claim agrees_with(result.spans, Int.max_value(), old @kind, old @events)
   claim are_seams_of(result.seams, result.spans, Int.max_value(), old @events)
 
   var spans = take @spans
-  continue_as(edit spans, @now, :unknown)
+  continue_as(edit spans, tick_of(@last), :unknown)
   Timeline { spans, seams: take @seams }
 }
 
@@ -211,7 +198,8 @@ pub fn TimelineBuilder.finish(take self) -> Timeline {
 pub fn state_before(kind: Kind, previous: Event?, next: Event) -> State {
   claim result == state_up_to(kind, previous, next)
 
-  if next.serial != (previous?.serial else -1) + 1 { return :unknown }
+  // If even one event is missing, anything could have happened since the last one that we saw.
+  if next.serial != next_serial(previous) { return :unknown }
   phase = if previous is some(last) { phase_after(last.change) } else { first_phase(kind) }
   state_between(kind, phase, next.change)
 }
@@ -220,6 +208,9 @@ fn continue_as(edit spans: List<Span>, now: Tick, state: State) {
   if spans.last() is some(last) and last.state == state { return }
   spans.push(Span { start: now, state })
 }
+
+// What an actor's latest event left it doing. Why a thread slept isn't known until it wakes.
+type Phase = asleep | runnable | running | owned(ActorId) | unowned | unseen | stopped
 
 // A thread is taken to sleep until its first event, so waiting for one that doesn't exist yet means
 // waiting for whoever starts it. A lock or a device may have been in use before the recording.
