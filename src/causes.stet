@@ -9,7 +9,8 @@ import ./critical_path {
   nearest_lock,
 }
 import ./events { Actor, ActorId, Kind, max_actors }
-import ./index { Index, Request }
+import ./index { Index }
+import ./requests { Request }
 import ./timeline { State }
 
 // Every actor in a cause is the first of its group, and stands for the whole group.

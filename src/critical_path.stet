@@ -14,7 +14,8 @@ import ./blame {
 import ./cores { CoreWait, Cores, tracks_give_wait }
 import ./devices { only_own_sleep_counts }
 import ./events { Actor, ActorId, Tick, events_of }
-import ./index { Index, Request }
+import ./index { Index }
+import ./requests { Request }
 import ./timeline { State, sleep_is_between_events }
 
 // The last step in a chain of waits. The steps before it aren't kept, since there can be as many

@@ -1,60 +1,15 @@
 // The index of a trace: a timeline for each actor, and when each request began and ended.
 
-part proofs/index
-
 import cli
 import ./cores { Cores, CoresBuilder }
 import ./devices { Turns }
 import ./events {
-  Actor, ActorId, Event, RequestId, Tick, are_in_order, events_for, events_of, is_declared,
-  max_actors, stops_come_last,
+  Actor, ActorId, Event, RequestId, Tick, are_in_order, events_of, is_declared, max_actors,
+  stops_come_last,
 }
-import ./timeline { TimelineBuilder, Timeline, agrees_with, are_seams_of }
+import ./requests { Defect, Request, RequestsBuilder, are_requests_of }
+import ./timeline { Timeline, TimelineBuilder, agrees_with, are_seams_of }
 import ./trace_file { Reader, Trace }
-import ./unfinished { Watcher, stop_after }
-
-// A request lasts from the tick `begin` up to, but not including, the tick `end`.
-pub data Request {
-  id: RequestId,
-  thread: ActorId,
-  is_unfinished: Bool = false,  // If so, `end` is the tick of its thread's stop.
-  begin: Tick,
-  end: Tick,
-} where begin <= end
-
-pub fn Request.duration(self) -> Tick {
-  claim @begin + result == @end
-
-  @end - @begin
-}
-
-// Whether the events begin this request once and then end it once, at its ticks and on its thread.
-// If unfinished requests count, its thread's stop can stand for an end that never came.
-pub spec fn is_recorded(request: Request, events: [Event], unfinished: Bool) -> Bool {
-  match events_for(events, request.id) {
-    [first, last] => not request.is_unfinished
-      and first.change is :begin(_)
-      and last.change is :end(_)
-      and (first.tick, first.actor) == (request.begin, request.thread)
-      and (last.tick, last.actor) == (request.end, request.thread)
-    [first] if unfinished => request.is_unfinished
-      and first.change is :begin(_)
-      and (first.tick, first.actor) == (request.begin, request.thread)
-      and stop_after(first, events) == request.end
-    else => false
-  }
-}
-
-// Whether these are all the requests that the events record and no others, once each, by rising id.
-pub spec fn are_requests_of(requests: [Request], events: [Event], unfinished: Bool) -> Bool {
-  (every request in requests { is_recorded(request, events, unfinished) })
-    and (every request: Request {
-      if is_recorded(request, events, unfinished) { requests.has(request) }
-    })
-    and (every j, later in requests {
-      every i in 0..j { requests[i].id < later.id }
-    })
-}
 
 // Whether each device among these actors has the turns that its own events give.
 pub spec fn has_turns(turns: Map<ActorId, Turns>, actors: [Actor], events: [Event]) -> Bool {
@@ -63,13 +18,6 @@ pub spec fn has_turns(turns: Map<ActorId, Turns>, actors: [Actor], events: [Even
       turns.get(id) is some(found) and found.events == events_of(events, id)
     }
   }
-}
-
-// Why a request's duration isn't known.
-pub table Defect | message: Str {
-  no_begin       | "its begin event is missing"
-  no_end         | "its end event is missing"
-  mismatched     | "it doesn't begin once and then end once, on the same thread"
 }
 
 // What the trace is known to lack.
@@ -153,9 +101,8 @@ pub fn Index.unfinished_count(self) -> Int {
   if @includes_unfinished { @requests.count(request => request.is_unfinished) } else { 0 }
 }
 
-// A request's begin or end event.
-data Mark { id: RequestId, tick: Tick, thread: ActorId, is_end: Bool }
-
+// Reads the trace once, and gives each event to the builders of the timelines, the requests and the
+// cores.
 pub fn build(trace: Trace, scope: Scope = Scope {}) -> Index {
   claim never panics
   claim terminates
@@ -164,14 +111,14 @@ pub fn build(trace: Trace, scope: Scope = Scope {}) -> Index {
   claim if succeeds { result.includes_unfinished == scope.unfinished }
 
   actors = trace.roster.actors
-  var timeline_builders = actors.map(actor => TimelineBuilder.new(actor.kind)), marks = List<Mark>()
+  var timeline_builders = actors.map(actor => TimelineBuilder.new(actor.kind))
+  var requests_builder = RequestsBuilder.new(actors.size, scope.unfinished)
   var cores_builder: CoresBuilder? = if scope.core_holders {
     CoresBuilder.new(actors)
   } else {
     none
   }
 
-  var watcher: Watcher? = if scope.unfinished { Watcher.new(actors.size) } else { none }
   var reader = trace.reader()
   while reader.next() is some(event) {
     decreases reader.bytes_left()
@@ -180,24 +127,17 @@ pub fn build(trace: Trace, scope: Scope = Scope {}) -> Index {
       builder.kind == actors[id].kind and builder.events == events_of(reader.checker.admitted, id)
     }
 
-    invariant marks == marks_in(reader.checker.admitted)
+    invariant requests_builder.actor_count == actors.size
+    invariant requests_builder.includes_unfinished() == scope.unfinished
+    invariant requests_builder.events == reader.checker.admitted
     invariant (cores_builder is not none) == scope.core_holders
     invariant if cores_builder is some(active) {
       active.actors == actors and active.events == reader.checker.admitted
     }
 
-    invariant (watcher is not none) == scope.unfinished
-    invariant if watcher is some(active) {
-      active.actor_count() == actors.size and active.events == reader.checker.admitted
-    }
-
     timeline_builders[event.actor].add(event)
+    requests_builder.add(event)
     if edit cores_builder is some(active) { active.add(event) }
-    if edit watcher is some(active) { active.add(event) }
-    if event.change is :begin(id) | :end(id) {
-      is_end = event.change is :end(_)
-      marks.push(Mark { id, tick: event.tick, thread: event.actor, is_end })
-    }
   }
 
   losses = Losses {
@@ -222,7 +162,7 @@ pub fn build(trace: Trace, scope: Scope = Scope {}) -> Index {
 
   turns = turns_of(actors, timelines, all)
   cores: Cores? = if take cores_builder is some(active) { active.finish() } else { none }
-  (requests, incomplete) = pair_all(marks, watcher, all)
+  (requests, incomplete) = requests_builder.finish()
   Index {
     actors,
     timelines,
@@ -263,81 +203,4 @@ fn turns_of(
   }
 
   turns
-}
-
-fn pair_all(
-  take marks: List<Mark>,
-  watcher: Watcher?,
-  events: ProofOnly<List<Event>>,
-) -> (List<Request>, List<(RequestId, Defect)>) {
-  spec unfinished = watcher is not none
-
-  proved require marks == marks_in(events) and are_in_order(events)
-  proved require if watcher is some(active) { active.events == events }
-
-  claim never panics
-  claim are_requests_of(result.0, events, unfinished)
-
-  // The sort is stable, so each request's marks stay in the trace's order.
-  spec unsorted = marks
-  marks.sort_by_int(mark => mark.id)
-  prove every id: Int { are_alike(marks_for(marks, id), marks_for(unsorted, id)) } by {
-    sorting_keeps_marks(marks, unsorted, id)
-  }
-
-  groups = marks.chunks_by(mark => mark.id)
-  proof groups_are_by_id(marks)
-  prove every request: Request {
-    if is_recorded(request, events, unfinished) {
-      any group in groups { group[0].id == request.id }
-    }
-  } by {
-    marks_match_events(events, request.id)
-    prove marks_for(marks, request.id).size >= 1
-    prove marks.has(marks_for(marks, request.id)[0])
-  }
-
-  var requests = List<Request>(), incomplete = List<(RequestId, Defect)>()
-  for done, group in groups {
-    invariant every request in requests { is_recorded(request, events, unfinished) }
-    invariant every request in requests { done > 0 and request.id <= groups[done - 1][0].id }
-    invariant every j, later in requests {
-      every i in 0..j { requests[i].id < later.id }
-    }
-
-    invariant every request: Request {
-      if is_recorded(request, events, unfinished)
-          and done > 0
-          and request.id <= groups[done - 1][0].id {
-        requests.has(request)
-      }
-    }
-
-    proof marks_match_events(events, group[0].id)
-    proof stop_follows_begin(events, group[0].id)
-    prove are_alike(group, events_for(events, group[0].id).map(event => mark_of(event)))
-    requests.push(pair_up(group, watcher) catch defect {
-      incomplete.push((group[0].id, defect))
-      continue
-    })
-  }
-
-  (requests, incomplete)
-}
-
-fn pair_up(marks: [Mark], watcher: Watcher?) -> Request fails Defect {
-  match marks {
-    [only] if only.is_end => fail :no_begin
-    [only] => {
-      stop = watcher?.stop_of(only.id) else fail :no_end
-      Request { id: only.id, thread: only.thread, is_unfinished: true, begin: only.tick, end: stop }
-    }
-    [first, last] if not first.is_end and last.is_end and first.thread == last.thread => Request {
-      id: first.id,
-      thread: first.thread,
-      begin: first.tick,
-      end: last.tick,
-    }
-    else => fail :mismatched
-  }
 }

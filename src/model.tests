@@ -2,7 +2,8 @@
 import random
 import ./cores { CoreWait, Occupancy }
 import ./events { ActorId, Change, Event, Roster }
-import ./index { Request, Scope }
+import ./index { Scope }
+import ./requests { Request }
 import ./samples { Blame }
 import ./timeline { State }
 

@@ -15,10 +15,10 @@ import ./cores {
 import ./critical_path { covers_exactly, path_for }
 import ./devices { is_past_last_turn, is_past_turns_in, only_own_sleep_counts }
 import ./events { ActorId, Change, Event, are_in_order, events_for, events_of }
-import ./index { Index, Request }
+import ./index { Index }
 import ./ranking { Percent, Ranking, Slowness, Standing, is_earned, rank, votes_for, whole_vote }
+import ./requests { Request, has_serial }
 import ./timeline { State, Stretch, recorded_state, state_up_to }
-import ./unfinished { has_serial }
 
 // Whether these are an actor's events on either side of a tick, with none missing between them.
 pub spec fn surround(

@@ -10,7 +10,8 @@ import parallel
 import ./causes { Cause, Groups, is_tally_for, ticks_due_to }
 import ./critical_path { Walker }
 import ./events { Tick }
-import ./index { Index, Request }
+import ./index { Index }
+import ./requests { Request }
 
 // A vote has this many parts.
 pub const whole_vote = 1_000_000_000

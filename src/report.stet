@@ -5,8 +5,9 @@ import ./causes { Cause, Groups, group_name }
 import ./cores { Occupancy }
 import ./critical_path { Piece, path_for }
 import ./events { Actor, ActorId, Kind }
-import ./index { Index, Request }
+import ./index { Index }
 import ./ranking { Ranking, whole_vote }
+import ./requests { Request }
 import ./timeline { State }
 
 // Writes a request's critical path and its total for each cause. A path can be very long, so it's

@@ -1,6 +1,6 @@
 // Why sorting and grouping the marks finds each request's own events.
 
-part of index
+part of requests
 
 spec fn mark_of(event: Event) -> Mark {
   id: RequestId = if event.change is :begin(named) | :end(named) { named } else { 0 }

@@ -3,7 +3,7 @@
 // It isn't enough that a request has no end. If its thread has lost an event since the begin, that
 // may have been the end, and what the thread did afterward would be no part of the request.
 
-import ./events { Event, RequestId, Tick, events_for, events_of }
+part of requests
 
 pub spec fn has_serial(own: [Event], serial: Int) -> Bool {
   any event in own { event.serial == serial }
@@ -39,25 +39,25 @@ spec fn open_begin(events: [Event], id: Int) -> Event? {
   if last.change is :begin(_) { last } else { none }
 }
 
-// Keeps the begin of each request until its end is seen.
-pub type Watcher {
+// The requests that have begun and not yet ended.
+type OpenRequests {
   recordings: List<Recording>,  // For each actor.
   begins: Map<RequestId, Event> = Map(),
-  pub readonly events: ProofOnly<List<Event>> = proof_only([]),  // All that were added.
+  events: ProofOnly<List<Event>> = proof_only([]),  // All that were added.
 }
   claim every event in @events { event.actor < @recordings.size }
   claim every id, recording in @recordings { is_recording_of(recording, events_of(@events, id)) }
   claim every id: RequestId { @begins.get(id) == open_begin(@events, id) }
 
-pub spec fn Watcher.actor_count(self) -> Int { @recordings.size }
+spec fn OpenRequests.actor_count(self) -> Int { @recordings.size }
 
-pub fn Watcher.new(actor_count: Size) -> Watcher {
+fn OpenRequests.new(actor_count: Size) -> OpenRequests {
   claim result.actor_count() == actor_count and result.events.is_empty()
 
-  Watcher { recordings: List.filled(actor_count, Recording {}) }
+  OpenRequests { recordings: List.filled(actor_count, Recording {}) }
 }
 
-pub fn Watcher.add(edit self, event: Event) {
+fn OpenRequests.add(edit self, event: Event) {
   proved require event.actor < @actor_count()
   proved require every earlier in events_of(@events, event.actor) { earlier.serial < event.serial }
 
@@ -81,7 +81,7 @@ pub fn Watcher.add(edit self, event: Event) {
 
 // Returns the tick at which the request's thread stopped, if the request is known to have been
 // going then.
-pub fn Watcher.stop_of(self, id: RequestId) -> Tick? {
+fn OpenRequests.stop_of(self, id: RequestId) -> Tick? {
   claim never panics
   claim if events_for(@events, id) is [first] and first.change is :begin(_) {
     result == stop_after(first, @events)
