@@ -7,6 +7,7 @@ import ./events { RequestId, Tick }
 import ./index { Index, Scope }
 import ./ranking
 import ./report
+import ./slow_requests { Percent, Slowness }
 import ./trace_file
 import ./trace_text
 import ./workload
@@ -27,8 +28,8 @@ type Command =
   | pack(text: cli.FileOrDash, Output)
 
 data Selection {
-  slowest: ranking.Percent?,  // look at this share of the requests, and not the slowest 1%
-  at_least: Tick?,            // or look at those that took this long
+  slowest: Percent?,  // look at this share of the requests, and not the slowest 1%
+  at_least: Tick?,    // or look at those that took this long
 } where slowest is none or at_least is none, "give --slowest or --at-least, but not both"
 
 data Simulation {
@@ -91,7 +92,7 @@ fn explain(source: cli.FileOrDash, id: RequestId?, scope: Scope) -> u8 {
 }
 
 fn rank(source: cli.FileOrDash, selection: Selection, scope: Scope) -> u8 {
-  slowness: ranking.Slowness = if selection.at_least is some(ticks) {
+  slowness: Slowness = if selection.at_least is some(ticks) {
     :at_least(ticks)
   } else {
     :slowest(selection.slowest else default_slowest_percent)

@@ -16,8 +16,9 @@ import ./critical_path { covers_exactly, path_for }
 import ./devices { is_past_last_turn, is_past_turns_in, only_own_sleep_counts }
 import ./events { ActorId, Change, Event, are_in_order, events_for, events_of }
 import ./index { Index }
-import ./ranking { Percent, Ranking, Slowness, Standing, is_earned, rank, votes_for, whole_vote }
+import ./ranking { Ranking, Standing, is_earned, rank, votes_for, whole_vote }
 import ./requests { Request, has_serial }
+import ./slow_requests { Percent, Slowness }
 import ./timeline { State, Stretch, recorded_state, state_up_to }
 
 // Whether these are an actor's events on either side of a tick, with none missing between them.
@@ -366,9 +367,9 @@ pub proof fn finished_request_stays(plain: Index, wider: Index, request: Request
 pub proof fn no_slower_request_is_left_out(index: Index, slowness: Slowness, ranking: Ranking) {
   require rank(index, slowness) returns _ and rank(index, slowness) == ranking
 
-  claim every ranked in ranking.slow {
+  claim every ranked in ranking.slow.requests {
     every other in index.requests {
-      ranking.slow.has(other) or other.end - other.begin <= ranked.end - ranked.begin
+      ranking.slow.requests.has(other) or other.end - other.begin <= ranked.end - ranked.begin
     }
   }
 }
@@ -383,7 +384,7 @@ pub proof fn shared_cause_outranks_freak(
   freak: Cause,
   percent: Percent,
 ) {
-  spec slow = ranking.slow
+  spec slow = ranking.slow.requests
 
   require rank(index, slowness) returns _ and rank(index, slowness) == ranking
   require slow.count(request => ticks_due_to(freak, index, request) > 0) <= 1

@@ -9,9 +9,9 @@ part proofs/ranking
 import parallel
 import ./causes { Cause, Groups, is_tally_for, ticks_due_to }
 import ./critical_path { Walker }
-import ./events { Tick }
 import ./index { Index }
 import ./requests { Request }
+import ./slow_requests { SlowRequests, Slowness }
 
 // A vote has this many parts.
 pub const whole_vote = 1_000_000_000
@@ -19,11 +19,6 @@ pub const whole_vote = 1_000_000_000
 // Batches are counted in parallel. Each has a total for every cause, so their number is limited.
 const min_batch_size = 256
 const max_batches = 16
-
-pub type Percent = Int where 1 <= it <= 100
-
-// Which requests count as slow.
-pub type Slowness = slowest(Percent) | at_least(Tick)
 
 pub data Standing {
   cause: Cause,
@@ -35,35 +30,8 @@ pub data Standing {
 }
 
 pub data Ranking {
-  threshold: Tick,  // Every slow request took at least this long.
-  slow: List<Request>,  // Those that are ranked, in order of id.
-  tied: Int,  // How many others took that long, but are beyond the share that was asked for.
+  slow: SlowRequests,
   standings: List<Standing>,  // The most votes first.
-}
-
-pub spec fn at_least(requests: [Request], ticks: Int) -> [Request] {
-  requests.filter(request => request.end - request.begin >= ticks)
-}
-
-// Whether these are the requests that were asked for. A share is rounded up, unless too few
-// requests took any time. It has the slowest, and of those that tie, the ones with the lowest ids.
-pub spec fn are_slow_ones(slow: [Request], requests: [Request], slowness: Slowness) -> Bool {
-  match slowness {
-    :at_least(ticks) => slow == at_least(requests, max(ticks, 1))
-    :slowest(percent) => slow.size
-        == min((requests.size * percent).ceil_div(100), at_least(requests, 1).size)
-      and (every ranked in slow { requests.has(ranked) })
-      and (every j, later in slow {
-        every i in 0..j { slow[i].id < later.id }
-      })
-      and every ranked in slow {
-        every other in requests { slow.has(other) or comes_before(ranked, other) }
-      }
-  }
-}
-
-pub spec fn comes_before(one: Request, other: Request) -> Bool {
-  one.duration() > other.duration() or (one.duration() == other.duration() and one.id < other.id)
 }
 
 pub spec fn total_duration(requests: [Request]) -> Int {
@@ -89,27 +57,14 @@ pub spec fn is_earned(standing: Standing, index: Index, slow: [Request]) -> Bool
 }
 
 pub fn rank(index: Index, slowness: Slowness) -> Ranking {
-  claim are_slow_ones(result.slow, index.requests, slowness)
-  claim every request in result.slow { request.duration() >= result.threshold >= 1 }
-  claim result.slow.size + result.tied == at_least(index.requests, result.threshold).size
-
-  claim match slowness {
-    :at_least(ticks) => result.threshold == max(ticks, 1)
-    // The threshold takes in that share of the requests, unless only those of no ticks are left,
-    // and a higher one wouldn't.
-    :slowest(percent) => (result.threshold == 1
-        or 100 * result.slow.size >= percent * index.requests.size)
-      and (index.requests.is_empty()
-        or 100 * at_least(index.requests, result.threshold + 1).size
-          < percent * index.requests.size)
-  }
+  claim result.slow.is_choice_for(index.requests, slowness)
 
   // Every tick of every slow request is counted once, for its own cause.
-  claim result.standings.sum(standing => standing.ticks) == total_duration(result.slow)
-  claim every standing in result.standings { is_earned(standing, index, result.slow) }
+  claim result.standings.sum(standing => standing.ticks) == total_duration(result.slow.requests)
+  claim every standing in result.standings { is_earned(standing, index, result.slow.requests) }
   claim every cause: Cause {
     result.standings.any(standing => standing.cause == cause)
-      or every request in result.slow { ticks_due_to(cause, index, request) == 0 }
+      or every request in result.slow.requests { ticks_due_to(cause, index, request) == 0 }
   }
 
   claim every j, lower in result.standings {
@@ -118,9 +73,8 @@ pub fn rank(index: Index, slowness: Slowness) -> Ranking {
     }
   }
 
-  // A request that took no time has no causes, so it's never slow.
-  threshold = max(threshold_for(index.requests, slowness), 1)
-  (slow, tied) = choose_slow(index.requests, slowness, threshold)
+  chosen = slow_requests.choose(index.requests, slowness)
+  slow = chosen.requests
 
   groups = Groups.new(index.actors)
   batch_size = max(slow.size.ceil_div(max_batches), min_batch_size)
@@ -150,93 +104,7 @@ pub fn rank(index: Index, slowness: Slowness) -> Ranking {
 
   // The sort is stable, so causes that tie stay in order of first appearance.
   standings = totals.values().sorted_by(standing => -standing.votes)
-  Ranking { threshold, slow, tied, standings }
-}
-
-fn threshold_for(requests: [Request], slowness: Slowness) -> Tick {
-  claim never panics
-  claim match slowness {
-    :at_least(ticks) => result == ticks
-    :slowest(_) if requests.is_empty() => result == 0
-    :slowest(percent) => 100 * at_least(requests, result + 1).size
-      < percent * requests.size
-      <= 100 * at_least(requests, result).size
-  }
-
-  match slowness {
-    :at_least(ticks) => ticks
-    :slowest(_) if requests.is_empty() => 0
-    :slowest(percent) => {
-      var durations = requests.map(request => request.duration())
-      durations.sort_by_int(duration => duration)
-      position = durations.size - share_of(durations.size, percent)
-      proof sorted_position_counts(requests, durations, position)
-      durations[position]
-    }
-  }
-}
-
-fn share_of(count: Size, percent: Percent) -> Int { (count * percent).ceil_div(100) }
-
-// Returns the slow requests, and how many more reach the threshold but don't fit in the share.
-fn choose_slow(requests: [Request], slowness: Slowness, threshold: Tick) -> (List<Request>, Int) {
-  proved require every j, later in requests {
-    every i in 0..j { requests[i].id < later.id }
-  }
-
-  proved require match slowness {
-    :at_least(ticks) => threshold == max(ticks, 1)
-    :slowest(percent) => threshold >= 1
-      and at_least(requests, threshold + 1).size <= share_of(requests.size, percent)
-      and (threshold == 1 or share_of(requests.size, percent) <= at_least(requests, threshold).size)
-  }
-
-  claim never panics
-  claim are_slow_ones(result.0, requests, slowness)
-  claim every request in result.0 { requests.has(request) and request.duration() >= threshold }
-  claim result.0.size + result.1 == at_least(requests, threshold).size
-
-  wanted = if slowness is :slowest(percent) {
-    share_of(requests.size, percent)
-  } else {
-    requests.size
-  }
-
-  var room = wanted - requests.count(request => request.duration() > threshold)
-  var slow = List<Request>(), tied = 0
-  for done, request in requests {
-    invariant slow.size + tied == at_least(requests[..done], threshold).size
-    invariant room >= 0 and (tied == 0 or room == 0) and tied >= 0
-    invariant slow.size + room + at_least(requests, threshold + 1).size
-      == wanted + at_least(requests[..done], threshold + 1).size
-    invariant tied > 0 or slow == at_least(requests[..done], threshold)
-    invariant every ranked in slow {
-      requests[..done].has(ranked) and ranked.duration() >= threshold
-    }
-
-    invariant every j, later in slow {
-      every i in 0..j { slow[i].id < later.id }
-    }
-
-    invariant every other in requests[..done] {
-      slow.has(other)
-        or other.duration() < threshold
-        or (other.duration() == threshold
-          and tied > 0
-          and every ranked in slow { comes_before(ranked, other) })
-    }
-
-    if request.duration() > threshold {
-      slow.push(request)
-    } else if request.duration() == threshold and room > 0 {
-      slow.push(request)
-      room -= 1
-    } else if request.duration() == threshold {
-      tied += 1
-    }
-  }
-
-  (slow, tied)
+  Ranking { slow: chosen, standings }
 }
 
 fn count_votes(index: Index, groups: Groups, requests: [Request]) -> Map<Cause, Standing> {

@@ -66,21 +66,21 @@ test "the slowest share is rounded up, and ties at the cut go to the lowest ids"
 
   for (slowness, threshold, ids, tied) in cases {
     ranking = rank(built, slowness)
-    expect ranking.threshold == threshold and ranking.tied == tied
-    expect ranking.slow.map(request => Int(request.id)) == ids
+    expect ranking.slow.threshold == threshold and ranking.slow.tied == tied
+    expect ranking.slow.requests.map(request => Int(request.id)) == ids
   }
 }
 
 test "a request of no ticks is never slow" {
   built = each(index_of_events(Roster.new(), []), index_of("thread t\n3 t begin 1\n3 t end 1"))
   expect rank(built, each(Slowness.slowest(100), Slowness.at_least(0)))
-    == Ranking { threshold: 1, slow: [], tied: 0, standings: [] }
+    == Ranking { slow: SlowRequests { requests: [], threshold: 1, tied: 0 }, standings: [] }
 }
 
 test "a share that reaches down to requests of no ticks leaves them out, and not as ties" {
   built = index_of("thread t\n3 t begin 1\n3 t end 1\n3 t begin 2\n5 t end 2")
-  ranking = rank(built, :slowest(100))
-  expect ranking.slow == built.requests[1..] and ranking.threshold == 1 and ranking.tied == 0
+  expect rank(built, :slowest(100)).slow
+    == SlowRequests { requests: built.requests[1..], threshold: 1, tied: 0 }
 }
 
 test "totals can be larger than any tick" {

@@ -8,6 +8,7 @@ import ./events { Actor, ActorId, Kind }
 import ./index { Index }
 import ./ranking { Ranking, whole_vote }
 import ./requests { Request }
+import ./slow_requests { SlowRequests }
 import ./timeline { State }
 
 // Writes a request's critical path and its total for each cause. A path can be very long, so it's
@@ -46,18 +47,11 @@ pub fn explain<E>(index: Index, request: Request, add: fn([u8]) fails E) {
 }
 
 pub fn ranking_text(index: Index, ranking: Ranking) -> Text {
-  summary = "{ranking.slow.size.with_commas()} of {counted(index.requests.size, "request")} "
-    + "took at least {counted(ranking.threshold, "tick")}."
-  var text = if ranking.tied > 0 {
-    "The slowest {summary} Tied and not ranked: {ranking.tied.with_commas()}.\n"
-  } else {
-    "{summary}\n"
-  }
-
+  var text = slow_requests_line(ranking.slow, index.requests.size)
   var rows: List<List<Text>> = [["share", "requests", "ticks", "worst id", "cause"]]
   for standing in ranking.standings {
     rows.push([
-      percent(standing.votes, ranking.slow.size * whole_vote),
+      percent(standing.votes, ranking.slow.requests.size * whole_vote),
       standing.requests.with_commas(),
       with_commas(standing.ticks),
       "{standing.worst_request}",
@@ -70,6 +64,16 @@ pub fn ranking_text(index: Index, ranking: Ranking) -> Text {
   }
 
   text + losses_text(index)
+}
+
+fn slow_requests_line(slow: SlowRequests, request_count: Int) -> Text {
+  summary = "{slow.requests.size.with_commas()} of {counted(request_count, "request")} "
+    + "took at least {counted(slow.threshold, "tick")}."
+  if slow.tied > 0 {
+    "The slowest {summary} Tied and not ranked: {slow.tied.with_commas()}.\n"
+  } else {
+    "{summary}\n"
+  }
 }
 
 fn totals_table(actors: [Actor], totals: Map<Cause, Int>, duration: Int) -> Text {

@@ -43,9 +43,13 @@ pub spec fn are_requests_of(requests: [Request], events: [Event], unfinished: Bo
     and (every request: Request {
       if is_recorded(request, events, unfinished) { requests.has(request) }
     })
-    and (every j, later in requests {
-      every i in 0..j { requests[i].id < later.id }
-    })
+    and have_rising_ids(requests)
+}
+
+pub spec fn have_rising_ids(requests: [Request]) -> Bool {
+  every j, later in requests {
+    every i in 0..j { requests[i].id < later.id }
+  }
 }
 
 // Why a request's duration isn't known.
@@ -150,6 +154,10 @@ pub fn RequestsBuilder.finish(take self) -> (List<Request>, List<(RequestId, Def
     proof marks_match_events(events, group[0].id)
     proof stop_follows_begin(events, group[0].id)
     prove are_alike(group, events_for(events, group[0].id).map(event => mark_of(event)))
+    prove if group is [only] {
+      events_for(events, only.id) is [first] and only == mark_of(first)
+    }
+
     requests.push(pair_up(group, open) catch defect {
       incomplete.push((group[0].id, defect))
       continue

@@ -95,18 +95,3 @@ proof fn totals_are_earned(totals: Map<Cause, Standing>, index: Index, slow: [Re
     score_is_earned(cause, index, slow)
   }
 }
-
-proof fn sorted_position_counts(requests: [Request], durations: [Tick], position: Int) {
-  require is_permutation(durations, requests.map(request => request.duration()))
-  require durations.sorted((a, b) => a < b) and 0 <= position < durations.size
-
-  spec threshold = durations[position]
-  claim at_least(requests, threshold + 1).size
-    < durations.size - position
-    <= at_least(requests, threshold).size
-
-  prove durations[position..].count(ticks => ticks >= threshold) == durations.size - position
-  prove durations[..position + 1].count(ticks => ticks >= threshold + 1) == 0
-  prove durations.count(ticks => ticks >= threshold) >= durations.size - position
-  prove durations.count(ticks => ticks >= threshold + 1) < durations.size - position
-}
