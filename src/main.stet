@@ -63,12 +63,6 @@ data OverwritesInput {}
 
 fn read_all(file: cli.FileOrDash) -> List<u8> { io.reader_or_stdin(file.path()).read_all() }
 
-// Says how many pages had to be skipped, if any, and returns the exit code.
-fn report_damage(pages: Int) -> u8 {
-  if pages == 0 { return 0 }
-  complain(exit_damaged, "skipped {pages.with_noun("damaged page", "damaged pages")}")
-}
-
 fn load_index(source: cli.FileOrDash, scope: Scope) -> Index {
   file = read_all(source)
   index.build(trace_file.open(file), scope)
@@ -78,17 +72,13 @@ fn explain(source: cli.FileOrDash, id: RequestId?, scope: Scope) -> u8 {
   loaded = load_index(source, scope)
   request = (if id is some(wanted) { loaded.request(wanted) } else { loaded.slowest() }) catch e {
     // The request may have been among what was lost.
-    if loaded.losses.events > 0 {
-      missing = report.with_commas(loaded.losses.events)
-      _ = complain(exit_invalid, "events known to be missing: {missing}")
-    }
-
-    _ = report_damage(loaded.losses.damaged_pages)
+    warn_of_missing_events(loaded.losses.events)
+    warn_of_damage(loaded.losses.damaged_pages)
     fail e
   }
 
   io.with_stdout(add => report.explain(loaded, request, add))
-  report_damage(loaded.losses.damaged_pages)
+  finish_answer(loaded.losses.damaged_pages)
 }
 
 fn rank(source: cli.FileOrDash, selection: Selection, scope: Scope) -> u8 {
@@ -101,7 +91,7 @@ fn rank(source: cli.FileOrDash, selection: Selection, scope: Scope) -> u8 {
   loaded = load_index(source, scope)
   text = report.ranking_text(loaded, ranking.rank(loaded, slowness))
   io.with_stdout(add => add(text))
-  report_damage(loaded.losses.damaged_pages)
+  finish_answer(loaded.losses.damaged_pages)
 }
 
 fn simulate(options: Simulation) -> u8 {
@@ -116,7 +106,7 @@ fn dump(source: cli.FileOrDash) -> u8 {
   trace = trace_file.open(file)
   var damaged_pages = 0
   io.with_stdout(add => { damaged_pages = trace_text.dump(trace, add) })
-  report_damage(damaged_pages)
+  finish_answer(damaged_pages)
 }
 
 // Standard input may be redirected from a file. A terminal or a socket can be both read and
@@ -142,8 +132,25 @@ fn run(command: Command) -> u8 {
   }
 }
 
+fn warn(message: Str) { Log.line("blocked: {system.unquoted_line(message)}") }
+
+fn warn_of_missing_events(count: i128) {
+  if count > 0 { warn(report.missing_events_warning(count)) }
+}
+
+fn warn_of_damage(pages: Int) {
+  if pages > 0 { warn(report.damage_warning(pages)) }
+}
+
+// Follows an answer with a warning if pages had to be skipped, and returns the exit code.
+fn finish_answer(damaged_pages: Int) -> u8 {
+  warn_of_damage(damaged_pages)
+  if damaged_pages > 0 { exit_damaged } else { 0 }
+}
+
 fn complain(exit_code: u8, message: Str) -> u8 {
-  io.report(exit_code, "blocked: {system.unquoted_line(message)}")
+  warn(message)
+  exit_code
 }
 
 fn main() -> u8 {

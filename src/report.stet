@@ -43,7 +43,7 @@ pub fn explain<E>(index: Index, request: Request, add: fn([u8]) fails E) {
     add("\n{totals_table(index.actors, totals, duration)}")
   }
 
-  add(losses_text(index))
+  add(closing_lines(index))
 }
 
 pub fn ranking_text(index: Index, ranking: Ranking) -> Text {
@@ -53,7 +53,7 @@ pub fn ranking_text(index: Index, ranking: Ranking) -> Text {
     rows.push([
       percent(standing.votes, ranking.slow.requests.size * whole_vote),
       standing.requests.with_commas(),
-      with_commas(standing.ticks),
+      standing.ticks.text().with_commas(),
       "{standing.worst_request}",
       cause_text(index.actors, standing.cause),
     ])
@@ -63,7 +63,7 @@ pub fn ranking_text(index: Index, ranking: Ranking) -> Text {
     text.add("\n{unicode.format_table(rows, [:right, :right, :right, :right])}")
   }
 
-  text + losses_text(index)
+  text + closing_lines(index)
 }
 
 fn slow_requests_line(slow: SlowRequests, request_count: Int) -> Text {
@@ -142,12 +142,22 @@ fn state_text(kind: Kind, state: State, name_of: fn(ActorId) -> Text) -> Text {
   }
 }
 
-// Returns a paragraph on what the trace lacks, or nothing if it's whole.
-fn losses_text(index: Index) -> Text {
+// These two are for standard error.
+pub fn missing_events_warning(count: i128) -> Text {
+  "events known to be missing: {count.text().with_commas()}"
+}
+
+pub fn damage_warning(pages: Int) -> Text {
+  "skipped {pages.with_noun("damaged page", "damaged pages")}"
+}
+
+// Returns the paragraph that ends an answer, which counts what the trace lacks, and the requests
+// that are unfinished or left out. It's empty if there's nothing to count.
+fn closing_lines(index: Index) -> Text {
   var text = ""
   losses = index.losses
   if losses.events > 0 {
-    text.add("Events known to be missing: {with_commas(losses.events)}.\n")
+    text.add("Events known to be missing: {losses.events.text().with_commas()}.\n")
   }
 
   if losses.unstopped_actors > 0 {
@@ -178,12 +188,4 @@ fn percent(part: Int, whole: Int) -> Text {
 
 fn counted(count: Int, noun: Str) -> Text {
   "{count.with_commas()} {noun}{if count == 1 { "" } else { "s" }}"
-}
-
-// Totals over many requests or actors can outgrow an Int, whose own method does this.
-pub fn with_commas(total: i128) -> Text {
-  require total >= 0
-
-  if total < 1000 { return "{total}" }
-  "{with_commas(total / 1000)},{Int(total % 1000).zero_pad(3)}"
 }

@@ -20,10 +20,19 @@ fn explanation(text: Str, scope: Scope = Scope {}) -> Text {
 
 expect percent(0, 7) == "0.0%" and percent(2, 3) == "66.7%" and percent(1, 2000) == "0.1%"
 expect percent(Int.max_value(), Int.max_value()) == "100.0%"
-expect with_commas(i128(Int.max_value()) * 10) == "92,233,720,368,547,758,070"
+
+expect missing_events_warning(i128(Int.max_value()) * 10)
+  == "events known to be missing: 92,233,720,368,547,758,070"
 
 test "a wide total is written like an Int" (total: Size) {
-  expect with_commas(total) == total.with_commas()
+  expect missing_events_warning(total) == "events known to be missing: {total.with_commas()}"
+}
+
+test "a cause's ticks have commas even if they outgrow an Int" {
+  last = Int.max_value()
+  built = index_of("thread t\n0 t begin 1\n0 t begin 2\n{last} t end 1\n{last} t end 2")
+  expect ranking_text(built, ranking.rank(built, :slowest(100)))
+    .contains("  18,446,744,073,709,551,614  ")
 }
 
 test "unknown time is shown where it fell, and the trace's losses are listed" {
