@@ -13,7 +13,7 @@ import ./blame {
 }
 import ./cores { CoreWait, Cores, tracks_give_wait }
 import ./devices { only_own_sleep_counts }
-import ./events { Actor, ActorId, Tick, events_of }
+import ./events { Actor, ActorId, Tick, events_of, max_actors }
 import ./index { Index }
 import ./requests { Request }
 import ./timeline { State, sleep_is_between_events }
@@ -22,13 +22,14 @@ import ./timeline { State, sleep_is_between_events }
 // as there are actors, for each one of a path's pieces.
 pub data Link {
   actor: ActorId,
-  waiters: Size,  // How many come before it in the chain. It's 0 for the request's own thread.
+  waiters: u32,  // How many come before it in the chain. It's 0 for the request's own thread.
   lock: ActorId?,  // The nearest lock among those.
   chain: ProofOnly<List<ActorId>>,  // Its waiters, and then its own actor.
 }
 
 fn Link.followed_by(self, next: ActorId, actors: [Actor]) -> Link {
-  proved require is_declared_link(actors, self) and next < actors.size and not @chain.has(next)
+  proved require is_declared_link(actors, self) and not @chain.has(next)
+  proved require next < actors.size <= max_actors
 
   claim never panics
   claim is_declared_link(actors, result)
@@ -162,11 +163,10 @@ fn Cursor.next_piece(edit self, index: Index) -> Piece {
   claim if result.state is :waiting_for(next) { next < index.actors.size }
 
   spans = index.timelines[@link.actor].spans
-  to = min(spans.get(@position + 1)?.start else @to, @to)
-  piece = Piece { from: @from, to, link: @link, state: spans[@position].state }
-  @from = to
+  (from, state) = (@from, spans[@position].state)
   @position += 1
-  piece
+  @from = min(spans.get(@position)?.start else @to, @to)
+  Piece { from, to: @from, link: @link, state }
 }
 
 // Puts back the end of the last piece, from this tick on, if it reached that far.

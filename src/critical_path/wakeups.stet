@@ -26,6 +26,7 @@ pub fn Walker.walk(edit self, index: Index, request: Request) -> CriticalPath {
   claim @suits(index)
   claim is_path_for(result, index, request)
 
+  proof chain_uses_up_actors([], request.thread, index.actors.size)
   own = Link { actor: request.thread, waiters: 0, lock: none, chain: proof_only([request.thread]) }
   var path = CriticalPath { thread: request.thread, pieces: [] }
   var cursor = Cursor.new(index, own, request.begin, request.end)  // For the last in the chain.

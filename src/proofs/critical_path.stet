@@ -7,7 +7,7 @@ spec fn is_declared_link(actors: [Actor], link: Link) -> Bool {
   ends_its_chain(actors, link)
     and link.actor < actors.size
     and (link.lock else link.actor) < actors.size
-    and link.waiters + count_outside(link.chain, actors.size) <= actors.size
+    and link.waiters + count_outside(link.chain, actors.size) < actors.size
 }
 
 // Whether the thread's waits lead to this chain at each of these ticks.
