@@ -3,7 +3,7 @@
 ## Rules that must always hold
 1. The pieces of a critical path cover my request's duration exactly: no gap, no overlap, and nothing outside it. An unfinished request lasts from its begin to its own thread's stop.
 2. Work that nobody on the path was waiting for gets no blame. That includes what a thread did before it took the lock that I was waiting for, and a device's work for others after the sleeper's last turn. A thread is named as a core's holder only for ticks at which its own events put it on the very core that the waiting thread got next.
-3. Time hidden by missing events is labeled unknown. Losing events never moves blame from one cause to another, so it never turns a taken core into an idle one, an idle one into a taken one, or one holder into another. The exceptions are a reused id and a core with two holders, which README.md describes.
+3. Time hidden by missing events is labeled unknown. Losing events never moves blame from one cause to another, so it never turns a taken core into an idle one, an idle one into a taken one, or one holder into another. README.md gives the exceptions: a core with two holders, and an id that's reused or ends on another thread.
 4. The ranking counts every tick of every slow request once, and a cause that many of them share comes above one freak delay. No request that's left unranked is slower than one that's ranked.
 5. A damaged trace never crashes or hangs the command, and I'm told about the damage.
 6. `--core-holders` only divides up the ticks that were "waiting for a core". Every other tick keeps its chain and state, and neither the first line of `explain` nor the choice of slow requests changes.
