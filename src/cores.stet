@@ -214,7 +214,6 @@ pub fn CoresBuilder.add(edit self, event: Event) {
   claim @events == old @events + [event] and @actors == old @actors
 
   spec before = @cores
-  spec threads_before = @threads
   if @threads[event.actor] is some(thread) {
     (from, to) = (thread.now(), event.tick)
     spec role = role_up_to(events_of(@events, event.actor), event)
@@ -239,7 +238,6 @@ pub fn CoresBuilder.add(edit self, event: Event) {
     proof event_settles_nothing(@cores, @actors, @events, event)
   }
 
-  proof threads_follow(threads_before, @threads, @actors, @events, event)
   @events = proof_only(@events + [event])
 }
 

@@ -96,8 +96,6 @@ pub fn rank(index: Index, slowness: Slowness) -> Ranking {
     } by {
       scores_add_up(cause, index, counted, more)
     }
-
-    prove counted + more == slow[..min((done + 1) * batch_size, slow.size)]
   }
 
   proof totals_are_earned(totals, index, slow)

@@ -98,7 +98,6 @@ fn slowest_share(requests: [Request], percent: Percent) -> SlowRequests {
     invariant room >= 0 and (tied == 0 or room == 0) and tied >= 0
     invariant slow.size + room + at_least(requests, threshold + 1).size
       == wanted + at_least(requests[..done], threshold + 1).size
-    invariant tied > 0 or slow == at_least(requests[..done], threshold)
     invariant every ranked in slow {
       requests[..done].has(ranked) and ranked.duration() >= threshold
     }

@@ -65,7 +65,6 @@ proof fn core_wait_is_borne_out(index: Index, thread: ActorId, tick: Int) {
 
   if core_wait_at(index, thread, tick) is some(wait)
       and blame_at(index, thread, tick).chain.last() is some(waiter) {
-    prove wait.occupancy == recorded_occupancy(index.actors, index.events, wait.core, tick)
     occupancy_counts_holders(index.actors, index.events, wait.core, tick)
     if wait.occupancy is :taken_by(holder) { holder_is_on_core(index, holder, wait.core, tick) }
     if wait.occupancy is :idle {
@@ -110,6 +109,7 @@ proof fn known_role_survives(whole: [Event], lossy: [Event], whole_at: Int, at: 
   claim whole.get(whole_at - 1) == lossy.get(at - 1)
   claim role_up_to(whole[..whole_at], whole[whole_at]) == role_up_to(lossy[..at], lossy[at])
 
+  // A core is only known if no event since the thread's `run` was lost.
   if core_after(lossy[..at]) is not none { core_survives(whole, lossy, whole_at - 1, at - 1) }
 }
 

@@ -194,6 +194,7 @@ proof fn event_settles_role(actors: [Actor], events: [Event], event: Event, thre
       tick,
     )
   } by {
+    // The event settles its own thread's role, and no other's.
     role_after_event(actors, events, event, event.actor, tick)
     prove every id: ActorId {
       (id == event.actor
@@ -293,25 +294,6 @@ proof fn tracks_follow(
       tick,
     )
   }
-}
-
-proof fn threads_follow(
-  before: [Thread?],
-  after: [Thread?],
-  actors: [Actor],
-  events: [Event],
-  event: Event,
-) {
-  require has_threads(before, actors, events) and event.actor < before.size
-  require every earlier in events { earlier.tick <= event.tick }
-  require after
-    == if before[event.actor] is some(thread) {
-      before.with_item_at(event.actor, some(thread.after(event)))
-    } else {
-      before
-    }
-
-  claim has_threads(after, actors, events + [event])
 }
 
 // Whether one of the first `count` threads has had its last event by this tick.
@@ -417,8 +399,6 @@ pub proof fn tracks_give_wait(
   claim if cores.tracked_wait(id, tick)?.occupancy is some(:taken_by(holder)) {
     holder < actors.size
   }
-
-  prove actors[id].kind != :thread or role_at(actors, events, id, tick) is some(:awaiting(_))
 
   if role_at(actors, events, id, tick) is some(:awaiting(some(core))) {
     count_gives_occupancy(held(cores.holders, core, tick), actors, events, core, tick)
