@@ -6,7 +6,6 @@
 part critical_path/wakeups, critical_path/device_waits, critical_path/core_waits
 part proofs/critical_path
 
-import hint
 import ./blame {
   blame_at, chain_uses_up_actors, core_wait_at, count_outside, follow, following_adds_waits,
   has_moved_on, includes, state_at,
@@ -174,7 +173,6 @@ fn Cursor.put_back(edit self, from: Tick) {
   proved require @position > 0
 
   if from < @from {
-    hint.cold_path()  // Without this, a long queue for a disk takes a fifth longer to rank.
     @from = from
     @position -= 1
   }

@@ -21,6 +21,9 @@ fn sleep_on(index: Index, device: ActorId, sleeper: ActorId, tick: Tick) -> Slee
   Sleep { cutoff: turns.cutoff(sleeper, ticks), to: ticks.to }
 }
 
+// In a long queue, most work for others is before the cutoff, and so needs no cutting.
+fn Sleep.blames_all_of(self, piece: Piece) -> Bool { piece.to <= min(@cutoff, @to) }
+
 // Returns the start of a piece of work for another thread, for as long as it's all on one side of
 // the cutoff, and in this sleep.
 fn Sleep.cut_off(self, piece: Piece) -> Piece {
@@ -53,7 +56,7 @@ fn CriticalPath.add_device_wait(edit self, index: Index, device: ActorId, wait: 
     invariant has_cutoff(sleep, index, device, sleeper, cursor.from)
 
     var piece = cursor.next_piece(index)
-    if piece.state is :serving(owner) and owner != sleeper {
+    if piece.state is :serving(owner) and owner != sleeper and not sleep.blames_all_of(piece) {
       if piece.from >= sleep.to { sleep = sleep_on(index, device, sleeper, piece.from) }
       piece = sleep.cut_off(piece)
       cursor.put_back(piece.to)
