@@ -159,7 +159,7 @@ fn Cursor.next_piece(edit self, index: Index) -> Piece {
   proved require @is_in_place(index) and not @is_done()
 
   claim @is_in_place(index) and is_recorded_piece(index, result)
-  claim if result.state is :waiting_for(next) { next < index.actors.size }
+  claim if result.state is :waiting_for(other) | :serving(other) { other < index.actors.size }
 
   spans = index.timelines[@link.actor].spans
   (from, state) = (@from, spans[@position].state)
